@@ -1,0 +1,3 @@
+# regularaxis
+
+A rising list of integers, held as evenly stepped stretches with small corrections.
