@@ -1,0 +1,51 @@
+// Grows a stretch from values that should all fit in it.
+fn grown(values: [Int], limit: Int) -> OpenStretch {
+  var open = OpenStretch(0, values[0], limit)
+  for value in values[1..] { expect open.extend(value) }
+  expect List.filled_by(values.size, position => open.stretch.value(position)) == values
+  expect open.stretch.largest_correction() <= limit
+  open
+}
+
+test "one value has no step yet" { expect grown([7], 0).stretch.step() is none }
+
+test "evenly stepped values get their own step and no corrections, whatever the limit" {
+  (numerator, denominator) = each((1, 1), (1000, 1), (5, 2), (100, 3), (10_000_000, 441))
+  step = Step { numerator, denominator }
+  stretch =
+    grown(List.filled_by(1000, k => Int(step.distance(k)) - 500), each(0, 3, 1 << 40)).stretch
+  expect stretch.step() == step and stretch.largest_correction() == 0
+}
+
+test "the step changes when that saves the stretch" {
+  // The first two values suggest 12, which would be 8 too high at the end.
+  stretch = grown([0, 12, 20, 30, 40], 2).stretch
+  expect stretch.step() == Step { numerator: 10, denominator: 1 }
+}
+
+test "a value that no step fits changes nothing" {
+  var open = grown([0, 11, 19, 30], 1)
+  before = open
+  expect not open.extend(each(31, 36, 44, 1000))
+  expect open == before
+}
+
+test "a generous limit doesn't pull the step away from the values" {
+  stretch = grown(List.filled_by(500, k => 5 * k + k % 2), 50).stretch
+  step = try stretch.step()
+  expect (step.distance(499) - 5 * 499).abs() <= 1
+}
+
+test "values that keep ruling out the step cause few passes over the stretch" {
+  // After a slip, each value moves one end of the allowed range a little closer to the other.
+  slip = each(-21, -39, 21, 39)
+  var open = OpenStretch(0, 0, 20), passes = 0
+  for k in 1..20_000 {
+    if not open.extend(1000 * k + if k >= 100 { slip } else { 0 }) { break }
+    if open.refitted_at == k { passes += 1 }
+  }
+
+  // The size can double 15 times. The range starts 41 wide, and its ends are fractions that can't
+  // be within 1 / 40,000^2 of each other, so it can lose a fifth 112 times.
+  expect passes <= 15 + 112
+}

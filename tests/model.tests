@@ -1,0 +1,73 @@
+// Slow, plain versions of the spec's rules, and inputs to try them on. Nothing here calls the
+// package.
+
+import random
+
+// Whether some step from the first value keeps every correction within the limit.
+//
+// Each value allows the steps from a least one up to a bound. So if any step suits them all, the
+// greatest of those least steps does, and it's enough to try each of them.
+pub fn some_step_fits(values: [Int], limit: Int) -> Bool {
+  values.size == 1 or List.filled_by(values.size - 1, i => i + 1).any(k => {
+    step_fits(values, limit, 2 * (i128(values[k]) - values[0] - limit) - 1, 2 * k)
+  })
+}
+
+fn step_fits(values: [Int], limit: Int, numerator: i128, denominator: Int) -> Bool {
+  for k, value in values {
+    rounded = (2 * k * numerator + denominator).floor_div(2 * denominator)
+    if (i128(value) - values[0] - rounded).abs() > limit { return false }
+  }
+
+  true
+}
+
+// The index at which each stretch starts.
+pub fn first_indexes(values: [Int], limit: Int) -> List<Int> {
+  var firsts = List<Int>()
+  for index in 0..values.size {
+    if firsts.last() is some(first) and some_step_fits(values[first..index + 1], limit) { continue }
+    firsts.push(index)
+  }
+
+  firsts
+}
+
+pub fn rising(numbers: [Int]) -> List<Int> {
+  var values = numbers.sorted()
+  values.dedup()
+  values
+}
+
+// Timestamps with fractional rates, jitter, dropouts and changes of speed.
+pub fn recording(seed: Int, size: Size) -> List<Int> {
+  var rng = random.new(seed), values = List<Int>()
+  jitter = rng.below(4)
+  var sevenths = rng.between(-9000, 9000), rate = rng.between(7, 300)
+  while values.size < size {
+    if rng.chance(0.02) { rate = rng.between(7, 300) }
+    sevenths += rate
+    value = sevenths.floor_div(7) + rng.between(-jitter, jitter)
+    if not rng.chance(0.03) and (values.last() else Int.min_value()) < value { values.push(value) }
+  }
+
+  values
+}
+
+// Every rising list of numbers below `end` that starts with 0.
+pub fn small_lists(end: Size) -> List<List<Int>> {
+  var lists: List<List<Int>> = [[0]]
+  for value in 1..end { lists.append(lists.map(list => list + [value])) }
+  lists
+}
+
+// Every rising list of the Ints at which arithmetic is likeliest to overflow.
+pub fn extreme_lists() -> List<List<Int>> {
+  (least, most) = (Int.min_value(), Int.max_value())
+  var lists: List<List<Int>> = [[]]
+  for value in [least, least + 1, least / 2, -1, 0, most / 2, most - 1, most] {
+    lists.append(lists.map(list => list + [value]))
+  }
+
+  lists
+}
