@@ -63,6 +63,31 @@ pub fn Axis.get(self, index: Int) -> Int? {
   if 0 <= index < @size { @value(index) } else { none }
 }
 
+// Returns the index of the value that's nearest the target, or the earlier of two that are equally
+// near. A target beyond either end gets that end. Returns none only if the axis is empty.
+pub fn Axis.nearest(self, target: Int) -> Size? {
+  if @size == 0 { return none }
+  above = @count_below(target)
+  if above == 0 { return 0 }
+  if above == @size or prefers_earlier(target, @value(above - 1), @value(above)) {
+    above - 1
+  } else {
+    above
+  }
+}
+
+// Returns how many values are below the target, which is the index of the first one that isn't.
+pub fn Axis.count_below(self, target: Int) -> Size {
+  open = @open else return 0
+  stretch = if open.stretch.start < target {
+    open.stretch
+  } else {
+    @closed.get(@closed.partition_point(each => each.start < target) - 1) else return 0
+  }
+
+  stretch.first_index + stretch.count_below(target)
+}
+
 // Lists the stretches in order. The last one may still grow, and change its step.
 pub fn Axis.stretches(self) -> List<read Stretch> {
   var all = List<read Stretch>()
@@ -80,4 +105,9 @@ fn Axis.value(self, index: Size) -> Int {
   }
 
   stretch.value(index - stretch.first_index)
+}
+
+// Whether a target that's between two values is at least as near the earlier one.
+fn prefers_earlier(target: Int, earlier: Int, later: Int) -> Bool {
+  i128(target) - earlier <= i128(later) - target
 }

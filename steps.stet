@@ -20,6 +20,12 @@ internal fn Step.distance(self, count: Size) -> i128 {
   (2 * @numerator * count + @denominator) / (2 * i128(@denominator))
 }
 
+// The fewest steps that go at least this far.
+internal fn Step.count_to_reach(self, distance: i128) -> i128 {
+  if distance <= 0 { return 0 }
+  ((2 * distance - 1) * @denominator - 1) / (2 * @numerator) + 1
+}
+
 fn Step.is_below(self, other: Step) -> Bool {
   @numerator * other.denominator < other.numerator * @denominator
 }

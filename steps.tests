@@ -22,6 +22,15 @@ test "a distance is rounded to the nearest whole number, and a half goes up" {
   expect List.filled_by(4, count => step(5, 2).distance(count)) == [0, 3, 5, 8]
 }
 
+test "the count that reaches a distance is the first that does" {
+  distance = each(-2..=20)
+  for candidate in small_steps() {
+    count = Int(candidate.count_to_reach(distance))
+    expect candidate.distance(count) >= distance
+    expect count == 0 or candidate.distance(count - 1) < distance
+  }
+}
+
 test "narrowing keeps just the steps that end within the limit" {
   count = each(1..=4)
   limit = each(0..=2)

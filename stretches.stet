@@ -26,6 +26,26 @@ internal fn Stretch.value(self, position: Size) -> Int {
   Int(@start + @current_step.distance(position) + @corrections.get(position))
 }
 
+// How many of its values are below the target.
+internal fn Stretch.count_below(self, target: Int) -> Size {
+  // The step places the answer to within the largest correction. That leaves nothing to search if
+  // there are no corrections, and at most one value if they're under half a step.
+  distance = i128(target) - @start
+  var low = @position_reaching(distance - @corrections.largest)
+  var high = @position_reaching(distance + @corrections.largest)
+  while low < high {
+    middle = (low + high) / 2
+    if @value(middle) < target { low = middle + 1 } else { high = middle }
+  }
+
+  low
+}
+
+// The first position that's this far from the start before it's corrected, or else the size.
+fn Stretch.position_reaching(self, distance: i128) -> Size {
+  Size(min(@current_step.count_to_reach(distance), @size()))
+}
+
 fn Stretch.new(first_index: Size, start: Int, step: Step) -> Stretch {
   Stretch { first_index, start, current_step: step, corrections: Corrections.new() }
 }

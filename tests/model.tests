@@ -33,6 +33,30 @@ pub fn first_indexes(values: [Int], limit: Int) -> List<Int> {
   firsts
 }
 
+pub fn nearest(values: [Int], target: Int) -> Int? {
+  var best: Int? = none
+  for index, value in values {
+    if best is some(at) and (i128(values[at]) - target).abs() <= (i128(value) - target).abs() {
+      continue
+    }
+
+    best = index
+  }
+
+  best
+}
+
+// The targets at which a lookup's answer may change: around each value, and halfway to the next.
+pub fn targets(values: [Int]) -> List<Int> {
+  var marks: List<i128> = [Int.min_value(), Int.max_value()]
+  for index, value in values {
+    marks.push(value)
+    if index > 0 { marks.push((i128(values[index - 1]) + value) / 2) }
+  }
+
+  marks.flat_map(mark => [mark - 1, mark, mark + 1].filter_map(target => Int.of(target)))
+}
+
 pub fn rising(numbers: [Int]) -> List<Int> {
   var values = numbers.sorted()
   values.dedup()
