@@ -3,6 +3,8 @@
 
 pub module
 
+part views
+
 import ./steps
 import ./stretches { OpenStretch }
 
@@ -65,16 +67,7 @@ pub fn Axis.get(self, index: Int) -> Int? {
 
 // Returns the index of the value that's nearest the target, or the earlier of two that are equally
 // near. A target beyond either end gets that end. Returns none only if the axis is empty.
-pub fn Axis.nearest(self, target: Int) -> Size? {
-  if @size == 0 { return none }
-  above = @count_below(target)
-  if above == 0 { return 0 }
-  if above == @size or prefers_earlier(target, @value(above - 1), @value(above)) {
-    above - 1
-  } else {
-    above
-  }
-}
+pub fn Axis.nearest(self, target: Int) -> Size? { @view().nearest(target) }
 
 // Returns how many values are below the target, which is the index of the first one that isn't.
 pub fn Axis.count_below(self, target: Int) -> Size {
@@ -105,9 +98,4 @@ fn Axis.value(self, index: Size) -> Int {
   }
 
   stretch.value(index - stretch.first_index)
-}
-
-// Whether a target that's between two values is at least as near the earlier one.
-fn prefers_earlier(target: Int, earlier: Int, later: Int) -> Bool {
-  i128(target) - earlier <= i128(later) - target
 }

@@ -1,0 +1,59 @@
+// Slices of an axis, and every nth entry of one.
+
+part of regularaxis
+
+// How many entries apart a view's values are. Use `Stride.of(n)` for a number from outside.
+pub type Stride = Int where it >= 1
+
+// Some evenly spaced entries of an axis, with indexes of their own that start at 0. It borrows the
+// axis and copies no values, so making one takes constant time.
+pub type View { axis: read Axis, first: Size, stride: Stride, pub readonly size: Size }
+
+// Views the whole axis.
+pub fn Axis.view(self) -> View { View { axis: self, first: 0, stride: 1, size: @size } }
+
+// Views the entries from `start` up to but not including `end`. Returns none unless
+// 0 <= start <= end <= size.
+pub fn Axis.slice(self, start: Int, end: Int) -> View? { @view().slice(start, end) }
+
+// Views the entries at 0, n, 2n and so on.
+pub fn Axis.every_nth(self, n: Stride) -> View { @view().every_nth(n) }
+
+// Copies all the values into a list.
+pub fn Axis.values(self) -> List<Int> { @view().values() }
+
+// A view's methods mean the same as an axis's, and count in the view's own indexes.
+
+pub fn View.slice(self, start: Int, end: Int) -> View? {
+  if not (0 <= start <= end <= @size) { return none }
+  View { ..self, first: if start < end { @axis_index(start) } else { 0 }, size: end - start }
+}
+
+pub fn View.every_nth(self, n: Stride) -> View {
+  // With at most one entry left, the stride doesn't matter, and multiplying it could overflow.
+  if n >= @size { return View { ..self, stride: 1, size: min(@size, 1) } }
+  View { ..self, stride: @stride * n, size: @size.ceil_div(n) }
+}
+
+pub fn View.get(self, index: Int) -> Int? {
+  if 0 <= index < @size { @value(index) } else { none }
+}
+
+pub fn View.values(self) -> List<Int> { List.filled_by(@size, index => @value(index)) }
+
+pub fn View.nearest(self, target: Int) -> Size? {
+  if @size == 0 { return none }
+  above = @count_below(target)
+  if above == 0 { return 0 }
+  if above == @size { return above - 1 }
+  if i128(target) - @value(above - 1) <= i128(@value(above)) - target { above - 1 } else { above }
+}
+
+pub fn View.count_below(self, target: Int) -> Size {
+  past_first = @axis.count_below(target) - @first
+  if past_first <= 0 { 0 } else { min(past_first.ceil_div(@stride), @size) }
+}
+
+fn View.axis_index(self, index: Size) -> Size { @first + index * @stride }
+
+fn View.value(self, index: Size) -> Int { @axis.value(@axis_index(index)) }
