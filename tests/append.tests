@@ -73,6 +73,16 @@ test "any rising numbers are split as the model says" (numbers: List<Int>, limit
 
 test "jitter of j each way stays in one stretch with a limit of 2j" (jitters: List<u8>) {
   var axis = Axis(2 * 5)
-  for k, jitter in jitters { axis.append(k * 1000 / 3 + Int(jitter % 11) - 5) }
+  for k, jitter in jitters {
+    (least, most) = ((k * 1000).ceil_div(3) - 5, k * 1000 / 3 + 5)
+    axis.append(least + Int(jitter) % (most - least + 1))
+  }
+
   expect axis.stretches().size <= 1
+}
+
+test "cutting off a timestamp's fraction counts as jitter too" {
+  values = List.filled_by(247, k => k * 1000 / 3 + if k == 0 { 5 } else { -5 })
+  expect not model.some_step_fits(values, 10) and Axis.of(values, 10).stretches().size == 2
+  expect Axis.of(values, 11).stretches().size == 1
 }
