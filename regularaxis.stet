@@ -3,7 +3,7 @@
 
 pub module
 
-part views
+part breaks, views
 
 import ./steps
 import ./stretches { OpenStretch }

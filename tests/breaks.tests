@@ -1,0 +1,107 @@
+import random
+import regularaxis { Axis, Break, Limit, Pause }
+import ./model
+
+fn breaks(values: [Int], limit: Limit = 0) -> List<Break> { Axis.of(values, limit).breaks() }
+fn gap(index: Size, from: Int, to: Int) -> Break { Break { index, kind: :gap(Pause { from, to }) } }
+fn new_rate(index: Size) -> Break { Break { index, kind: :new_rate } }
+
+test "one stretch, or none, has no breaks" {
+  expect breaks([]) == [] and breaks([5]) == [] and breaks([0, 11, 19, 30], 1) == []
+}
+
+test "a dropout is a gap" { expect breaks([0, 10, 20, 40, 50, 60]) == [gap(3, 20, 40)] }
+
+test "slowing down and speeding up are new rates" {
+  expect breaks([0, 10, 20, 40, 60, 80, 85, 90, 95]) == [new_rate(3), new_rate(6)]
+}
+
+test "a fractional rate's longer intervals aren't pauses" {
+  expect breaks([0, 5, 10, 21, 31, 42, 52, 62, 73]) == [new_rate(3)]
+}
+
+test "a pause is a gap even if the rate changes too" {
+  expect breaks([0, 10, 20, 500, 503, 506]) == [gap(3, 20, 500)]
+}
+
+test "a pause has to be longer than the limit allows" {
+  expect breaks([0, 10, 20, 52, 82, 112], 2) == [new_rate(3)]
+  expect breaks([0, 10, 20, 53, 83, 113], 2) == [gap(3, 20, 53)]
+}
+
+test "a value that comes early isn't a gap" {
+  expect breaks([0, 10, 20, 25, 35, 45]) == [new_rate(3)]
+}
+
+test "dropouts in quick succession aren't taken for a slow rate" {
+  expect breaks([0, 10, 20, 50, 90, 100, 110, 120]) == [gap(3, 20, 50), gap(5, 50, 90)]
+  expect breaks([0, 10, 20, 50, 90, 120, 130, 140]) == [gap(3, 20, 50), gap(5, 50, 120)]
+  expect breaks([0, 20, 30, 40, 50]) == [gap(2, 0, 20)]
+}
+
+test "the last break is judged by the values so far" {
+  expect breaks([0, 10, 20, 40]) == [gap(3, 20, 40)]
+  expect breaks([0, 10, 20, 40, 60]) == [new_rate(3)]
+  expect breaks([0, 10, 100]) == [gap(2, 10, 100)]
+  expect breaks([0, 10, 12]) == [new_rate(2)]
+}
+
+// Samples are 1000 apart, give or take 20. The dropouts differ in length from one to the next,
+// since evenly spaced ones can't be told from a slower rate.
+test "with jitter, every break is a gap and every dropout is in one" (seed: Int) {
+  var rng = random.new(seed), values = List<Int>(), tick = 0, lost = 0
+  for index in 0..200 {
+    values.push(1000 * tick + rng.between(-20, 20))
+    tick += 1
+    if index < 195 and rng.chance(0.15) {
+      lost += 1
+      tick += lost
+    }
+  }
+
+  pauses = breaks(values, 40).map(found => {
+    :gap(pause) = found.kind else panic("the rate never changed")
+    expect pause.to - pause.from > 1900
+    pause
+  })
+
+  for index in 1..values.size {
+    if values[index] - values[index - 1] < 1500 { continue }
+    expect pauses.any(pause => pause.from <= values[index - 1] and values[index] <= pause.to)
+  }
+}
+
+test "with jitter, each change of speed is one new rate" (seed: Int) {
+  var rng = random.new(seed), values = List<Int>(), time = 0
+  for step in [1000, 2000, 500, 1500, 1000] {
+    for _ in 0..40 {
+      time += step
+      values.push(time + rng.between(-20, 20))
+    }
+  }
+
+  expect breaks(values, 45) == [40, 80, 120, 160].map(index => new_rate(index))
+}
+
+fn expect_sound(values: [Int], limit: Limit) {
+  found = breaks(values, limit)
+  expect found.map(each => Int(each.index)) == model.first_indexes(values, limit).filter(i => i > 0)
+
+  // A gap's ends are values beside its break, and they're further apart than the closest two are.
+  for each in found {
+    :gap(pause) = each.kind else continue
+    expect pause.from == values[each.index - 1] or pause.from == values[each.index - 2]
+    expect pause.to == values[each.index] or pause.to == values[each.index - 1]
+    closest = List.filled_by(values.size - 1, i => i128(values[i + 1]) - values[i]).min()
+    expect i128(pause.to) - pause.from > (closest else panic("there are two values")) + limit
+  }
+}
+
+test "every break is listed, and every gap has a pause" {
+  limit = each(0, 1, 1 << 62, Int.max_value())
+  for values in model.small_lists(11) + model.extreme_lists() { expect_sound(values, limit) }
+}
+
+test "the same goes for a recording" (seed: Int, limit: u8) {
+  expect_sound(model.recording(seed, 80), limit % 10)
+}
