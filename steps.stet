@@ -88,6 +88,7 @@ fn Step.leaning_toward(self, other: Step) -> Step {
 internal fn StepRange.simplest(self) -> Step { simplest_between(@low, @high, includes_low: true) }
 
 // Finds a continued fraction, one term in each call. The range includes just one of its ends.
+// allow(may-not-terminate): the denominators shrink as in Euclid's algorithm, so it goes under 100 deep.
 fn simplest_between(low: Step, high: Step, includes_low: Bool) -> Step {
   whole = low.numerator / low.denominator
   low_rest = low.numerator % low.denominator

@@ -86,3 +86,11 @@ test "cutting off a timestamp's fraction counts as jitter too" {
   expect not model.some_step_fits(values, 10) and Axis.of(values, 10).stretches().size == 2
   expect Axis.of(values, 11).stretches().size == 1
 }
+
+test "a long stretch whose rate drifts reads back, and each value finds its own index" {
+  values =
+    List.filled_by(50_000, k => 1_800_000_000_000_000_000 + k * 22_675 + k * k / 2_000_000 + k % 7)
+  axis = Axis.of(values, 500)
+  expect axis.values() == values and axis.stretches()[0].size() > 30_000
+  for index, value in values { expect axis.nearest(value) == index }
+}
