@@ -17,21 +17,31 @@ internal const unit_step = Step { numerator: 1, denominator: 1 }
 
 // How far `count` steps go, to the nearest whole number. A half is rounded up.
 internal fn Step.distance(self, count: Size) -> i128 {
+  claim result == @ratio().rounded(count)
+
   (2 * @numerator * count + @denominator) / (2 * i128(@denominator))
 }
 
 // The fewest steps that go at least this far.
 internal fn Step.count_to_reach(self, distance: i128) -> i128 {
+  claim result >= 0
+  claim every count: Size { (count >= result) == (@ratio().rounded(count) >= distance) } by {
+    rounded_reaches(@ratio(), count, distance)
+  }
+
   if distance <= 0 { return 0 }
   ((2 * distance - 1) * @denominator - 1) / (2 * @numerator) + 1
 }
 
 fn Step.is_below(self, other: Step) -> Bool {
+  claim result == @ratio().is_below(other.ratio())
+
   @numerator * other.denominator < other.numerator * @denominator
 }
 
 // The steps from `low` up to `high`, including `low` but not `high`.
 internal type StepRange { low: Step, high: Step }
+  claim @low.ratio().is_below(@high.ratio())
 
 // All the steps worth trying. Rising integers are at least 1 apart, so if a smaller step fits them
 // then so does 1. A step of 2^66 overshoots any Int by more than any limit.
@@ -41,6 +51,8 @@ internal const all_steps = StepRange {
 }
 
 internal fn StepRange.has(self, step: Step) -> Bool {
+  claim result == @contains(step.ratio())
+
   not step.is_below(@low) and step.is_below(@high)
 }
 
@@ -48,6 +60,10 @@ internal fn StepRange.has(self, step: Step) -> Bool {
 // none if there are no such steps.
 internal fn StepRange.narrowed(self, count: Size, distance: i128, limit: Int) -> StepRange? {
   require count >= 1, distance >= 1, limit >= 0
+  claim every step: Ratio {
+    (result is some(kept) and kept.contains(step))
+      == (@contains(step) and step.ends_near(count, distance, limit))
+  }
 
   // Rounding gives half a unit of room on each side, so the bounds are counted in halves.
   var low = @low, high = @high
@@ -58,20 +74,65 @@ internal fn StepRange.narrowed(self, count: Size, distance: i128, limit: Int) ->
 
   too_far = Step { numerator: 2 * (distance + limit) + 1, denominator: 2 * count }
   if too_far.is_below(high) { high = too_far }
+  prove every step: Ratio {
+    (not step.is_below(low.ratio()) and step.is_below(high.ratio()))
+      == (@contains(step) and step.ends_near(count, distance, limit))
+  } by {
+    spec least = Ratio { numerator: 2 * (distance - limit) - 1, denominator: 2 * count }
+    rounded_reaches(step, count, distance - limit)
+    rounded_reaches(step, count, distance + limit + 1)
+    prove (step.rounded(count) >= distance - limit) == not step.is_below(least)
+    prove (step.rounded(count) <= distance + limit) == step.is_below(too_far.ratio())
+    order_is_transitive(step, @low.ratio(), least)
+    order_is_transitive(step, least, @low.ratio())
+    order_is_transitive(step, too_far.ratio(), @high.ratio())
+    order_is_transitive(step, @high.ratio(), too_far.ratio())
+  }
+
+  prove every step: Ratio {
+    if not step.is_below(low.ratio()) and step.is_below(high.ratio()) {
+      low.ratio().is_below(high.ratio())
+    }
+  } by {
+    order_is_transitive(low.ratio(), step, high.ratio())
+  }
+
   if low.is_below(high) { StepRange { low, high } } else { none }
 }
 
 // A part of the range that leaves out at least a fifth of it at each end.
 internal fn StepRange.middle(self) -> StepRange {
+  claim every step: Ratio {
+    if result.contains(step) { @contains(step) }
+  }
+
   // Adding numerators and denominators gives a mean that's weighted by the denominators, so those
   // are first brought within a factor of two. An exact mean would multiply them.
   low = @low.expanded_toward(@high.denominator)
   high = @high.expanded_toward(@low.denominator)
-  StepRange { low: low.leaning_toward(high), high: high.leaning_toward(low) }
+  inner_low = low.leaning_toward(high)
+  inner_high = high.leaning_toward(low)
+  proof order_is_transitive(low.ratio(), @low.ratio(), @high.ratio())
+  proof order_is_transitive(low.ratio(), @high.ratio(), high.ratio())
+  proof means_are_in_order(low.ratio(), high.ratio(), inner_low.ratio(), inner_high.ratio())
+  proof order_is_transitive(@low.ratio(), low.ratio(), inner_low.ratio())
+  proof order_is_transitive(inner_high.ratio(), high.ratio(), @high.ratio())
+  prove every step: Ratio {
+    if not step.is_below(inner_low.ratio()) and step.is_below(inner_high.ratio()) {
+      @contains(step)
+    }
+  } by {
+    order_is_transitive(@low.ratio(), inner_low.ratio(), step)
+    order_is_transitive(step, inner_high.ratio(), @high.ratio())
+  }
+
+  StepRange { low: inner_low, high: inner_high }
 }
 
 // The same fraction, written with a denominator that's more than half of the given one.
 fn Step.expanded_toward(self, denominator: Int) -> Step {
+  claim not result.ratio().is_below(@ratio()) and not @ratio().is_below(result.ratio())
+
   factor = max(1, denominator / @denominator)
   Step { numerator: @numerator * factor, denominator: @denominator * factor }
 }
@@ -85,17 +146,32 @@ fn Step.leaning_toward(self, other: Step) -> Step {
 
 // The step in the range with the smallest denominator, and the least of those. It's in lowest
 // terms.
-internal fn StepRange.simplest(self) -> Step { simplest_between(@low, @high, includes_low: true) }
+internal fn StepRange.simplest(self) -> Step {
+  claim @contains(result.ratio())
+
+  simplest_between(@low, @high, includes_low: true)
+}
 
 // Finds a continued fraction, one term in each call. The range includes just one of its ends.
 // allow(may-not-terminate): the denominators shrink as in Euclid's algorithm, so it goes under 100 deep.
 fn simplest_between(low: Step, high: Step, includes_low: Bool) -> Step {
+  proved require low.ratio().is_below(high.ratio())
+  claim if includes_low {
+    not result.ratio().is_below(low.ratio()) and result.ratio().is_below(high.ratio())
+  } else {
+    low.ratio().is_below(result.ratio()) and not high.ratio().is_below(result.ratio())
+  }
+
   whole = low.numerator / low.denominator
   low_rest = low.numerator % low.denominator
   if includes_low and low_rest == 0 { return Step { numerator: whole, denominator: 1 } }
 
   next = Step { numerator: whole + 1, denominator: 1 }
   if next.is_below(high) or (not includes_low and not high.is_below(next)) { return next }
+
+  prove low.numerator == whole * low.denominator + low_rest
+  proof order_is_transitive(Ratio { numerator: whole, denominator: 1 }, low.ratio(), high.ratio())
+  prove high.numerator > whole * high.denominator
 
   // Both ends have the same whole part. Taking the reciprocals of what's left swaps them.
   high_rest = Int(high.numerator - whole * high.denominator)
@@ -105,8 +181,69 @@ fn simplest_between(low: Step, high: Step, includes_low: Bool) -> Step {
   } else {
     inner_low = Step { numerator: high.denominator, denominator: high_rest }
     inner_high = Step { numerator: low.denominator, denominator: Int(low_rest) }
+    proof reciprocals_swap_order(high.ratio(), low.ratio(), whole, inner_high.ratio())
     simplest_between(inner_low, inner_high, not includes_low)
   }
 
-  Step { numerator: whole * inner.numerator + inner.denominator, denominator: Int(inner.numerator) }
+  found = Step {
+    numerator: whole * inner.numerator + inner.denominator,
+    denominator: Int(inner.numerator),
+  }
+
+  proof reciprocals_swap_order(low.ratio(), found.ratio(), whole, inner.ratio())
+  proof reciprocals_swap_order(high.ratio(), found.ratio(), whole, inner.ratio())
+  found
+}
+
+// The claims are written in terms of these definitions.
+
+// Any fraction at all, however large its parts are, and even if it's 0 or negative.
+internal spec data Ratio { numerator: Int, denominator: Int } where denominator >= 1
+
+internal spec fn Step.ratio(self) -> Ratio {
+  Ratio { numerator: @numerator, denominator: @denominator }
+}
+
+internal spec fn Ratio.rounded(self, count: Int) -> Int {
+  (2 * @numerator * count + @denominator).floor_div(2 * @denominator)
+}
+
+internal spec fn Ratio.ends_near(self, count: Int, distance: Int, limit: Int) -> Bool {
+  distance - limit <= @rounded(count) <= distance + limit
+}
+
+internal spec fn Ratio.is_below(self, other: Ratio) -> Bool {
+  @numerator * other.denominator < other.numerator * @denominator
+}
+
+internal spec fn StepRange.contains(self, step: Ratio) -> Bool {
+  not step.is_below(@low.ratio()) and step.is_below(@high.ratio())
+}
+
+proof fn rounded_reaches(step: Ratio, count: Int, distance: Int) {
+  claim (step.rounded(count) >= distance)
+    == (2 * step.numerator * count >= (2 * distance - 1) * step.denominator)
+}
+
+proof fn order_is_transitive(a: Ratio, b: Ratio, c: Ratio) {
+  claim if a.is_below(b) and not c.is_below(b) { a.is_below(c) }
+  claim if not b.is_below(a) and b.is_below(c) { a.is_below(c) }
+}
+
+proof fn means_are_in_order(a: Ratio, b: Ratio, near_a: Ratio, near_b: Ratio) {
+  require a.is_below(b)
+  require near_a.numerator == 2 * a.numerator + b.numerator,
+    near_a.denominator == 2 * a.denominator + b.denominator
+  require near_b.numerator == 2 * b.numerator + a.numerator,
+    near_b.denominator == 2 * b.denominator + a.denominator
+  claim a.is_below(near_a) and near_a.is_below(near_b) and near_b.is_below(b)
+}
+
+// If b is `whole + 1 / inner`, then comparing it with a is like comparing `inner` with the
+// reciprocal of `a - whole`, the other way around.
+proof fn reciprocals_swap_order(a: Ratio, b: Ratio, whole: Int, inner: Ratio) {
+  require b.numerator == whole * inner.numerator + inner.denominator,
+    b.denominator == inner.numerator
+  claim b.numerator * a.denominator - a.numerator * b.denominator
+    == a.denominator * inner.denominator - inner.numerator * (a.numerator - whole * a.denominator)
 }
