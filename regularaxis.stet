@@ -6,7 +6,7 @@ pub module
 part breaks, views
 
 import ./steps
-import ./stretches { OpenStretch }
+import ./stretches { OpenStretch, is_rising, no_step_fits }
 
 pub type Step = steps.Step
 pub type Stretch = stretches.Stretch
@@ -30,23 +30,59 @@ pub type Axis {
   // The last stretch. It's none only while the axis is empty, as is `last`.
   open: OpenStretch?,
   pub readonly last: Int?,
+  // Every value that was accepted. It's only for claims, and takes no memory.
+  appended: ProofOnly<List<Int>>,
 }
+  claim @size == @appended.size and @last == @appended.last() and is_rising(@appended)
+  claim if @open is some(open) {
+    open.limit == @limit
+      and open.stretch.is_part_of(@appended)
+      and open.stretch.first_index == end_of(@closed, @closed.size)
+      and open.stretch.end() == @size
+  } else {
+    @size == 0 and @closed.size == 0
+  }
+
+  claim every i, stretch in @closed {
+    stretch.first_index == end_of(@closed, i)
+      and stretch.is_part_of(@appended)
+      and stretch.is_sound(@limit)
+      and stretch.end() < @size
+      and no_step_fits(stretch.given + [@appended[stretch.end()]], @limit)
+  }
 
 // Makes an empty axis. Corrections are measured from a stretch's first value, which has its own
 // jitter, so for values that stray by up to j each way, a limit of 2j keeps them in one stretch.
 pub fn Axis.new(limit: Limit) -> Axis {
-  Axis { limit, size: 0, closed: [], open: none, last: none }
+  claim result.appended == [] and result.limit == limit
+
+  Axis { limit, size: 0, closed: [], open: none, last: none, appended: proof_only([]) }
 }
 
 // Makes an axis by appending each of the values.
 pub fn Axis.of(values: [Int], limit: Limit) -> Axis fails NotRising {
+  claim succeeds == is_rising(values)
+  claim if succeeds { result.appended == values and result.limit == limit }
+
   var axis = Axis(limit)
-  for value in values { axis.append(value) }
+  for index, value in values {
+    invariant axis.appended == values[..index] and axis.limit == limit
+
+    axis.append(value)
+  }
+
   axis
 }
 
 // Adds a value at the end. If it isn't above the last one, this fails and changes nothing.
 pub fn Axis.append(edit self, value: Int) fails NotRising {
+  claim succeeds == every earlier in old @appended { earlier < value }
+  claim if succeeds {
+    @appended == old @appended + [value] and @limit == old @limit
+  } else {
+    identical(self, old self)
+  }
+
   if @last is some(last) and value <= last { fail NotRising { index: @size, last, value } }
 
   is_extended = edit @open is some(open) and open.extend(value)
@@ -58,10 +94,13 @@ pub fn Axis.append(edit self, value: Int) fails NotRising {
 
   @size += 1
   @last = value
+  @appended = proof_only(@appended + [value])
 }
 
 // Returns the value at an index, or none if there's no such index.
 pub fn Axis.get(self, index: Int) -> Int? {
+  claim result == @appended.get(index)
+
   if 0 <= index < @size { @value(index) } else { none }
 }
 
@@ -83,6 +122,21 @@ pub fn Axis.count_below(self, target: Int) -> Size {
 
 // Lists the stretches in order. The last one may still grow, and change its step.
 pub fn Axis.stretches(self) -> List<read Stretch> {
+  // They cover the values in order.
+  claim result.size == 0 or result[0].first_index == 0
+  claim @size == if result.size == 0 { 0 } else { result[result.size - 1].end() }
+  claim every i in 1..result.size { result[i].first_index == result[i - 1].end() }
+
+  // Each one's own step keeps it within the limit, and no step would have let it take another
+  // value.
+  claim every stretch in result {
+    stretch.is_part_of(@appended)
+      and stretch.is_sound(@limit)
+      and stretch.keeps_within(@limit)
+      and (stretch.end() == @size
+        or no_step_fits(stretch.given + [@appended[stretch.end()]], @limit))
+  }
+
   var all = List<read Stretch>()
   for stretch in @closed { all.push(stretch) }
   if @open is some(open) { all.push(open.stretch) }
@@ -90,6 +144,9 @@ pub fn Axis.stretches(self) -> List<read Stretch> {
 }
 
 fn Axis.value(self, index: Size) -> Int {
+  proved require index < @size
+  claim result == @appended[index]
+
   open = @open else panic("an axis with values has an open stretch")
   stretch = if index >= open.stretch.first_index {
     open.stretch
@@ -98,4 +155,9 @@ fn Axis.value(self, index: Size) -> Int {
   }
 
   stretch.value(index - stretch.first_index)
+}
+
+// The index that follows the first `count` of these stretches.
+spec fn end_of(run: [Stretch], count: Int) -> Int {
+  if 0 < count <= run.size { run[count - 1].end() } else { 0 }
 }

@@ -205,6 +205,10 @@ internal spec fn Step.ratio(self) -> Ratio {
 }
 
 internal spec fn Ratio.rounded(self, count: Int) -> Int {
+  opaque
+
+  claim if count == 0 { result == 0 }
+
   (2 * @numerator * count + @denominator).floor_div(2 * @denominator)
 }
 
@@ -246,4 +250,15 @@ proof fn reciprocals_swap_order(a: Ratio, b: Ratio, whole: Int, inner: Ratio) {
     b.denominator == inner.numerator
   claim b.numerator * a.denominator - a.numerator * b.denominator
     == a.denominator * inner.denominator - inner.numerator * (a.numerator - whole * a.denominator)
+}
+
+// A step that's outside `all_steps` does no better than a step of 1 does, for rising Ints.
+internal proof fn other_steps_are_no_better(step: Ratio, count: Int, distance: Int, limit: Int) {
+  require not all_steps.contains(step), step.ends_near(count, distance, limit)
+  require 0 <= count <= distance < 1 << 64, limit < 1 << 63
+  claim unit_step.ratio().ends_near(count, distance, limit) or count == 0
+
+  rounded_reaches(step, count, count + 1)
+  rounded_reaches(step, count, 1 << 66)
+  prove unit_step.ratio().rounded(count) == count
 }

@@ -1,7 +1,7 @@
 // One evenly stepped run of values, and how the last one grows.
 
 import ./corrections { Corrections }
-import ./steps { Step, StepRange }
+import ./steps { Ratio, Step, StepRange }
 
 // The value at position k is `start`, plus k steps rounded to a whole number, plus a correction.
 pub type Stretch {
@@ -10,7 +10,13 @@ pub type Stretch {
   pub readonly start: Int,
   current_step: Step,
   corrections: Corrections,
+  // The values that it was given.
+  internal readonly given: ProofOnly<List<Int>>,
 }
+  claim @given.size == @corrections.size
+  claim every k in 0..@given.size {
+    @given[k] == @start + @current_step.ratio().rounded(k) + @corrections.at(k)
+  }
 
 pub fn Stretch.size(self) -> Size { @corrections.size }
 
@@ -23,6 +29,8 @@ pub fn Stretch.step(self) -> Step? {
 pub fn Stretch.largest_correction(self) -> Int { @corrections.largest }
 
 internal fn Stretch.value(self, position: Size) -> Int {
+  claim result == @given[position]
+
   Int(@start + @current_step.distance(position) + @corrections.get(position))
 }
 
@@ -47,17 +55,47 @@ fn Stretch.position_reaching(self, distance: i128) -> Size {
 }
 
 fn Stretch.new(first_index: Size, start: Int, step: Step) -> Stretch {
-  Stretch { first_index, start, current_step: step, corrections: Corrections.new() }
+  Stretch {
+    first_index,
+    start,
+    current_step: step,
+    corrections: Corrections.new(),
+    given: proof_only([]),
+  }
 }
 
 fn Stretch.push(edit self, value: Int) {
+  spec correction = value - (old @start) - (old @current_step).ratio().rounded(old @given.size)
+  claim @given == old @given + [value]
+  claim @first_index == old @first_index
+    and @start == old @start
+    and @current_step == old @current_step
+  claim @corrections.largest == max(old @corrections.largest, max(correction, -correction))
+
   @corrections.push(Int(i128(value) - @start - @current_step.distance(@size())))
+  @given = proof_only(@given + [value])
 }
 
 // The same values, with their corrections measured from another step.
 fn Stretch.with_step(self, step: Step) -> Stretch {
+  proved require @given.size >= 1, @given[0] == @start
+  claim result.given == @given and result.first_index == @first_index and result.start == @start
+  claim result.current_step == step
+  claim every limit: Int {
+    if fits(@given, step.ratio(), limit) { result.corrections.largest <= limit }
+  }
+
   var refitted = Stretch(@first_index, @start, step)
-  for position in 0..@size() { refitted.push(@value(position)) }
+  for position in 0..@size() {
+    invariant refitted.given == @given[..position] and refitted.current_step == step
+    invariant refitted.first_index == @first_index and refitted.start == @start
+    invariant every limit: Int {
+      if limit >= 0 and fits(@given, step.ratio(), limit) { refitted.corrections.largest <= limit }
+    }
+
+    refitted.push(@value(position))
+  }
+
   refitted
 }
 
@@ -65,7 +103,7 @@ fn Stretch.with_step(self, step: Step) -> Stretch {
 // use, so whether another value fits takes two comparisons.
 internal type OpenStretch {
   internal readonly stretch: Stretch,
-  limit: Int,
+  internal readonly limit: Int,
   // The steps that keep every correction within the limit.
   allowed: StepRange,
   // The steps that need no corrections at all, while there are any.
@@ -73,8 +111,23 @@ internal type OpenStretch {
   // The stretch's size when its corrections were last worked out again.
   refitted_at: Size,
 }
+  claim @stretch.is_sound(@limit)
+  claim every step: Ratio {
+    @allowed.contains(step)
+      == (steps.all_steps.contains(step) and fits(@stretch.given, step, @limit))
+  }
+
+  claim if @exact is some(exact) {
+    @stretch.corrections.largest == 0 and every step: Ratio {
+      if exact.contains(step) { fits(@stretch.given, step, 0) }
+    }
+  }
 
 internal fn OpenStretch.new(first_index: Size, start: Int, limit: Int) -> OpenStretch {
+  proved require limit >= 0
+  claim result.stretch.given == [start] and result.stretch.first_index == first_index
+  claim result.limit == limit
+
   var stretch = Stretch(first_index, start, steps.unit_step)
   stretch.push(start)
   OpenStretch { stretch, limit, allowed: steps.all_steps, exact: steps.all_steps, refitted_at: 0 }
@@ -83,16 +136,33 @@ internal fn OpenStretch.new(first_index: Size, start: Int, limit: Int) -> OpenSt
 // Adds a value that's above the last. Returns false, and changes nothing, if no step would keep
 // all the corrections within the limit.
 internal fn OpenStretch.extend(edit self, value: Int) -> Bool {
+  proved require value > @stretch.given[@stretch.given.size - 1]
+  claim if result {
+    @stretch.given == old @stretch.given + [value]
+  } else {
+    identical(self, old self) and no_step_fits(@stretch.given + [value], @limit)
+  }
+
+  claim @stretch.first_index == old @stretch.first_index and @limit == old @limit
+
+  spec longer = @stretch.given + [value]
   count = @stretch.size()
   distance = i128(value) - @stretch.start
-  @allowed = @allowed.narrowed(count, distance, @limit) else return false
+  proof one_more_value(@stretch.given, value, @limit)
+  proof one_more_value(@stretch.given, value, 0)
+  @allowed = @allowed.narrowed(count, distance, @limit) else {
+    proof all_steps_are_enough(longer, @limit)
+    return false
+  }
+
   if @exact is some(exact) { @exact = exact.narrowed(count, distance, 0) }
 
   if @exact is some(exact) {
     // All of these steps give the same values so far, so there's nothing to work out again.
     if not exact.has(@stretch.current_step) { @stretch.current_step = exact.simplest() }
   } else if not @allowed.has(@stretch.current_step) {
-    @stretch = @stretch.with_step(@next_step(count, distance))
+    step = next_step(@allowed, count, distance, has_doubled: count >= 2 * @refitted_at)
+    @stretch = @stretch.with_step(step)
     @refitted_at = count
   }
 
@@ -100,17 +170,85 @@ internal fn OpenStretch.extend(edit self, value: Int) -> Bool {
   true
 }
 
-internal fn OpenStretch.close(take self) -> Stretch { take @stretch }
+internal fn OpenStretch.close(take self) -> Stretch {
+  claim identical(result, old @stretch)
+
+  take @stretch
+}
 
 // Chooses an allowed step. Each change costs a pass over the stretch, so changes have to be rare.
 //
 // A step that ends at the newest value is the best guess at the real rate. But it may be at the
 // edge of what's allowed, where the very next value could rule it out, so it's only tried when the
 // stretch has doubled. A step from the middle lasts until the range has shrunk by a fifth.
-fn OpenStretch.next_step(self, count: Size, distance: i128) -> Step {
-  if count >= 2 * @refitted_at and @allowed.narrowed(count, distance, 0) is some(on_target) {
+fn next_step(allowed: StepRange, count: Size, distance: i128, has_doubled: Bool) -> Step {
+  claim allowed.contains(result.ratio())
+
+  if has_doubled and allowed.narrowed(count, distance, 0) is some(on_target) {
     return on_target.simplest()
   }
 
-  @allowed.middle().simplest()
+  allowed.middle().simplest()
+}
+
+// The claims are written in terms of these definitions.
+
+// Whether this step from the first value keeps every correction within the limit.
+internal spec fn fits(values: [Int], step: Ratio, limit: Int) -> Bool {
+  every k in 0..values.size { step.ends_near(k, values[k] - values[0], limit) }
+}
+
+internal spec fn no_step_fits(values: [Int], limit: Int) -> Bool {
+  every step: Ratio { not fits(values, step, limit) }
+}
+
+internal spec fn is_rising(values: [Int]) -> Bool {
+  every j in 0..values.size {
+    every i in 0..j { values[i] < values[j] }
+  }
+}
+
+// Whether it has values, they rise from its start, and no correction is beyond the limit.
+internal spec fn Stretch.is_sound(self, limit: Int) -> Bool {
+  @given.size >= 1 and @given[0] == @start and is_rising(@given) and @corrections.largest <= limit
+}
+
+internal spec fn Stretch.keeps_within(self, limit: Int) -> Bool {
+  fits(@given, @current_step.ratio(), limit)
+}
+
+internal spec fn Stretch.end(self) -> Int { @first_index + @given.size }
+
+// Whether its values are those that the axis has at its indexes.
+internal spec fn Stretch.is_part_of(self, values: [Int]) -> Bool {
+  @end() <= values.size and every k in 0..@given.size { @given[k] == values[@first_index + k] }
+}
+
+proof fn one_more_value(values: [Int], value: Int, limit: Int) {
+  require values.size >= 1
+  claim every step: Ratio {
+    fits(values + [value], step, limit)
+      == (fits(values, step, limit) and step.ends_near(values.size, value - values[0], limit))
+  }
+}
+
+proof fn all_steps_are_enough(values: [Int], limit: Int) {
+  require is_rising(values), 0 <= limit < 1 << 63
+  require every value in values { -(1 << 63) <= value < 1 << 63 }
+  require every step: Ratio {
+    not (steps.all_steps.contains(step) and fits(values, step, limit))
+  }
+
+  claim no_step_fits(values, limit)
+
+  prove every k in 0..values.size { values[k] - values[0] >= k }
+  prove every step: Ratio {
+    if fits(values, step, limit) { fits(values, steps.unit_step.ratio(), limit) }
+  } by {
+    prove every k in 0..values.size {
+      steps.unit_step.ratio().ends_near(k, values[k] - values[0], limit)
+    } by {
+      steps.other_steps_are_no_better(step, k, values[k] - values[0], limit)
+    }
+  }
 }

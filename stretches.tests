@@ -27,7 +27,11 @@ test "a value that no step fits changes nothing" {
   var open = grown([0, 11, 19, 30], 1)
   before = open
   expect not open.extend(each(31, 36, 44, 1000))
-  expect open == before
+  expect open.allowed == before.allowed and open.exact == before.exact
+  expect open.limit == before.limit and open.refitted_at == before.refitted_at
+  (after, earlier) = (open.stretch, before.stretch)
+  expect after.first_index == earlier.first_index and after.start == earlier.start
+  expect after.current_step == earlier.current_step and after.corrections == earlier.corrections
 }
 
 test "a generous limit doesn't pull the step away from the values" {

@@ -8,6 +8,7 @@ pub type Stride = Int where it >= 1
 // Some evenly spaced entries of an axis, with indexes of their own that start at 0. It borrows the
 // axis and copies no values, so making one takes constant time.
 pub type View { axis: read Axis, first: Size, stride: Stride, pub readonly size: Size }
+  claim @size == 0 or @first + (@size - 1) * @stride < @axis.size
 
 // Views the whole axis.
 pub fn Axis.view(self) -> View { View { axis: self, first: 0, stride: 1, size: @size } }
@@ -56,4 +57,8 @@ pub fn View.count_below(self, target: Int) -> Size {
 
 fn View.axis_index(self, index: Size) -> Size { @first + index * @stride }
 
-fn View.value(self, index: Size) -> Int { @axis.value(@axis_index(index)) }
+fn View.value(self, index: Size) -> Int {
+  proved require index < @size
+
+  @axis.value(@axis_index(index))
+}
