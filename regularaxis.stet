@@ -6,7 +6,7 @@ pub module
 part breaks, views
 
 import ./steps
-import ./stretches { OpenStretch, is_rising, no_step_fits }
+import ./stretches { OpenStretch, is_rising, no_step_fits, splits_at }
 
 pub type Step = steps.Step
 pub type Stretch = stretches.Stretch
@@ -106,10 +106,16 @@ pub fn Axis.get(self, index: Int) -> Int? {
 
 // Returns the index of the value that's nearest the target, or the earlier of two that are equally
 // near. A target beyond either end gets that end. Returns none only if the axis is empty.
-pub fn Axis.nearest(self, target: Int) -> Size? { @view().nearest(target) }
+pub fn Axis.nearest(self, target: Int) -> Size? {
+  claim if result is some(index) { is_nearest(@appended, target, index) } else { @size == 0 }
+
+  @view().nearest(target)
+}
 
 // Returns how many values are below the target, which is the index of the first one that isn't.
 pub fn Axis.count_below(self, target: Int) -> Size {
+  claim splits_at(@appended, target, result)
+
   open = @open else return 0
   stretch = if open.stretch.start < target {
     open.stretch
@@ -161,3 +167,12 @@ fn Axis.value(self, index: Size) -> Int {
 spec fn end_of(run: [Stretch], count: Int) -> Int {
   if 0 < count <= run.size { run[count - 1].end() } else { 0 }
 }
+
+// Whether no value is nearer the target than the one at this index, and no earlier one is as near.
+spec fn is_nearest(values: [Int], target: Int, index: Int) -> Bool {
+  0 <= index < values.size
+    and (every i in 0..values.size { apart(values[index], target) <= apart(values[i], target) })
+    and every i in 0..index { apart(values[index], target) < apart(values[i], target) }
+}
+
+spec fn apart(a: Int, b: Int) -> Int { max(a - b, b - a) }

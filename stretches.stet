@@ -36,12 +36,19 @@ internal fn Stretch.value(self, position: Size) -> Int {
 
 // How many of its values are below the target.
 internal fn Stretch.count_below(self, target: Int) -> Size {
+  proved require is_rising(@given)
+  claim splits_at(@given, target, result)
+
   // The step places the answer to within the largest correction. That leaves nothing to search if
   // there are no corrections, and at most one value if they're under half a step.
   distance = i128(target) - @start
   var low = @position_reaching(distance - @corrections.largest)
   var high = @position_reaching(distance + @corrections.largest)
   while low < high {
+    invariant low <= high <= @given.size
+    invariant every k in 0..low { @given[k] < target }
+    invariant every k in high..@given.size { @given[k] >= target }
+
     middle = (low + high) / 2
     if @value(middle) < target { low = middle + 1 } else { high = middle }
   }
@@ -51,6 +58,11 @@ internal fn Stretch.count_below(self, target: Int) -> Size {
 
 // The first position that's this far from the start before it's corrected, or else the size.
 fn Stretch.position_reaching(self, distance: i128) -> Size {
+  claim result <= @given.size
+  claim every k in 0..@given.size {
+    (k >= result) == (@current_step.ratio().rounded(k) >= distance)
+  }
+
   Size(min(@current_step.count_to_reach(distance), @size()))
 }
 
@@ -206,6 +218,11 @@ internal spec fn is_rising(values: [Int]) -> Bool {
   every j in 0..values.size {
     every i in 0..j { values[i] < values[j] }
   }
+}
+
+// Whether just the first `count` values are below the target.
+internal spec fn splits_at(values: [Int], target: Int, count: Int) -> Bool {
+  count <= values.size and every i in 0..values.size { (values[i] < target) == (i < count) }
 }
 
 // Whether it has values, they rise from its start, and no correction is beyond the limit.

@@ -11,38 +11,67 @@ pub type View { axis: read Axis, first: Size, stride: Stride, pub readonly size:
   claim @size == 0 or @first + (@size - 1) * @stride < @axis.size
 
 // Views the whole axis.
-pub fn Axis.view(self) -> View { View { axis: self, first: 0, stride: 1, size: @size } }
+pub fn Axis.view(self) -> View {
+  claim result.entries() == @appended
+
+  View { axis: self, first: 0, stride: 1, size: @size }
+}
 
 // Views the entries from `start` up to but not including `end`. Returns none unless
 // 0 <= start <= end <= size.
-pub fn Axis.slice(self, start: Int, end: Int) -> View? { @view().slice(start, end) }
+pub fn Axis.slice(self, start: Int, end: Int) -> View? {
+  claim is_slice(result, @appended, start, end)
+
+  @view().slice(start, end)
+}
 
 // Views the entries at 0, n, 2n and so on.
-pub fn Axis.every_nth(self, n: Stride) -> View { @view().every_nth(n) }
+pub fn Axis.every_nth(self, n: Stride) -> View {
+  claim is_every_nth(result.entries(), @appended, n)
+
+  @view().every_nth(n)
+}
 
 // Copies all the values into a list.
-pub fn Axis.values(self) -> List<Int> { @view().values() }
+pub fn Axis.values(self) -> List<Int> {
+  claim result == @appended
+
+  @view().values()
+}
 
 // A view's methods mean the same as an axis's, and count in the view's own indexes.
 
 pub fn View.slice(self, start: Int, end: Int) -> View? {
+  claim is_slice(result, @entries(), start, end)
+
   if not (0 <= start <= end <= @size) { return none }
   View { ..self, first: if start < end { @axis_index(start) } else { 0 }, size: end - start }
 }
 
 pub fn View.every_nth(self, n: Stride) -> View {
+  claim is_every_nth(result.entries(), @entries(), n)
+
   // With at most one entry left, the stride doesn't matter, and multiplying it could overflow.
   if n >= @size { return View { ..self, stride: 1, size: min(@size, 1) } }
   View { ..self, stride: @stride * n, size: @size.ceil_div(n) }
 }
 
 pub fn View.get(self, index: Int) -> Int? {
+  claim result == @entries().get(index)
+
   if 0 <= index < @size { @value(index) } else { none }
 }
 
-pub fn View.values(self) -> List<Int> { List.filled_by(@size, index => @value(index)) }
+pub fn View.values(self) -> List<Int> {
+  claim result == @entries()
+
+  List.filled_by(@size, index => @value(index))
+}
 
 pub fn View.nearest(self, target: Int) -> Size? {
+  claim if result is some(index) { is_nearest(@entries(), target, index) } else { @size == 0 }
+
+  proof entries_rise(self)
   if @size == 0 { return none }
   above = @count_below(target)
   if above == 0 { return 0 }
@@ -51,6 +80,8 @@ pub fn View.nearest(self, target: Int) -> Size? {
 }
 
 pub fn View.count_below(self, target: Int) -> Size {
+  claim splits_at(@entries(), target, result)
+
   past_first = @axis.count_below(target) - @first
   if past_first <= 0 { 0 } else { min(past_first.ceil_div(@stride), @size) }
 }
@@ -59,6 +90,32 @@ fn View.axis_index(self, index: Size) -> Size { @first + index * @stride }
 
 fn View.value(self, index: Size) -> Int {
   proved require index < @size
+  claim result == @entries()[index]
 
   @axis.value(@axis_index(index))
 }
+
+// The values that a view stands for.
+spec fn View.entries(self) -> [Int] {
+  claim result.size == @size
+  claim every i in 0..@size {
+    0 <= @first + i * @stride < @axis.size and result[i] == @axis.appended[@first + i * @stride]
+  }
+
+  range_list(0, @size).map(i => @axis.appended.get(@first + i * @stride) else 0)
+}
+
+spec fn is_slice(part: View?, whole: [Int], start: Int, end: Int) -> Bool {
+  if 0 <= start <= end <= whole.size {
+    part is some(view) and view.entries() == whole[start..end]
+  } else {
+    part is none
+  }
+}
+
+spec fn is_every_nth(part: [Int], whole: [Int], n: Int) -> Bool {
+  part.size * n >= whole.size
+    and every i in 0..part.size { 0 <= i * n < whole.size and part[i] == whole[i * n] }
+}
+
+proof fn entries_rise(view: View) { claim is_rising(view.entries()) }
