@@ -16,6 +16,9 @@ pub data Pause { from: Int, to: Int }
 // them, by more than the limit. Otherwise it's a new rate. The latest breaks may change their kind
 // as more values show what rate follows them.
 pub fn Axis.breaks(self) -> List<Break> {
+  claim result.size == max(0, @stretches().size - 1)
+  claim every i, found in result { found.index == @stretches()[i + 1].first_index }
+
   all = @stretches()
   spacings = List.filled_by(all.size, i => steady_spacing(all[i], is_last: i == all.size - 1))
   before = carried_forward(spacings)
@@ -23,6 +26,9 @@ pub fn Axis.breaks(self) -> List<Break> {
 
   var found = List<Break>()
   for i in 1..all.size {
+    invariant found.size == i - 1
+    invariant every done, each in found { each.index == all[done + 1].first_index }
+
     // With no steady stretch anywhere, the two values before the break are all there is to go by.
     usual = larger(before[i - 1], after[i]) else mean_spacing(all[i - 1])
     kind = break_kind(all[i - 1], all[i].start, longest_usual: usual + @limit)
