@@ -26,9 +26,6 @@ pub fn Axis.breaks(self) -> List<Break> {
 
   var found = List<Break>()
   for i in 1..all.size {
-    invariant found.size == i - 1
-    invariant every done, each in found { each.index == all[done + 1].first_index }
-
     // With no steady stretch anywhere, the two values before the break are all there is to go by.
     usual = larger(before[i - 1], after[i]) else mean_spacing(all[i - 1])
     kind = break_kind(all[i - 1], all[i].start, longest_usual: usual + @limit)

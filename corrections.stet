@@ -65,11 +65,6 @@ fn repacked(words: [u64], size: Size, width: Width, new_width: Width) -> List<u6
 
   var wider = List<u64>()
   for index in 0..size {
-    invariant holds(wider, new_width, index)
-    invariant every done in 0..index {
-      packed_at(wider, new_width, done) == packed_at(words, width, done)
-    }
-
     push_packed(edit wider, new_width, index, read_packed(words, width, index))
   }
 

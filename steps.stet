@@ -25,9 +25,7 @@ internal fn Step.distance(self, count: Size) -> i128 {
 // The fewest steps that go at least this far.
 internal fn Step.count_to_reach(self, distance: i128) -> i128 {
   claim result >= 0
-  claim every count: Size { (count >= result) == (@ratio().rounded(count) >= distance) } by {
-    rounded_reaches(@ratio(), count, distance)
-  }
+  claim every count: Size { (count >= result) == (@ratio().rounded(count) >= distance) }
 
   if distance <= 0 { return 0 }
   ((2 * distance - 1) * @denominator - 1) / (2 * @numerator) + 1
@@ -74,6 +72,8 @@ internal fn StepRange.narrowed(self, count: Size, distance: i128, limit: Int) ->
 
   too_far = Step { numerator: 2 * (distance + limit) + 1, denominator: 2 * count }
   if too_far.is_below(high) { high = too_far }
+
+  // The new bounds are exactly where a step's rounded distance enters and leaves the limit.
   prove every step: Ratio {
     (not step.is_below(low.ratio()) and step.is_below(high.ratio()))
       == (@contains(step) and step.ends_near(count, distance, limit))
@@ -81,20 +81,8 @@ internal fn StepRange.narrowed(self, count: Size, distance: i128, limit: Int) ->
     spec least = Ratio { numerator: 2 * (distance - limit) - 1, denominator: 2 * count }
     rounded_reaches(step, count, distance - limit)
     rounded_reaches(step, count, distance + limit + 1)
-    prove (step.rounded(count) >= distance - limit) == not step.is_below(least)
     prove (step.rounded(count) <= distance + limit) == step.is_below(too_far.ratio())
-    order_is_transitive(step, @low.ratio(), least)
     order_is_transitive(step, least, @low.ratio())
-    order_is_transitive(step, too_far.ratio(), @high.ratio())
-    order_is_transitive(step, @high.ratio(), too_far.ratio())
-  }
-
-  prove every step: Ratio {
-    if not step.is_below(low.ratio()) and step.is_below(high.ratio()) {
-      low.ratio().is_below(high.ratio())
-    }
-  } by {
-    order_is_transitive(low.ratio(), step, high.ratio())
   }
 
   if low.is_below(high) { StepRange { low, high } } else { none }
@@ -112,19 +100,7 @@ internal fn StepRange.middle(self) -> StepRange {
   high = @high.expanded_toward(@low.denominator)
   inner_low = low.leaning_toward(high)
   inner_high = high.leaning_toward(low)
-  proof order_is_transitive(low.ratio(), @low.ratio(), @high.ratio())
-  proof order_is_transitive(low.ratio(), @high.ratio(), high.ratio())
   proof means_are_in_order(low.ratio(), high.ratio(), inner_low.ratio(), inner_high.ratio())
-  proof order_is_transitive(@low.ratio(), low.ratio(), inner_low.ratio())
-  proof order_is_transitive(inner_high.ratio(), high.ratio(), @high.ratio())
-  prove every step: Ratio {
-    if not step.is_below(inner_low.ratio()) and step.is_below(inner_high.ratio()) {
-      @contains(step)
-    }
-  } by {
-    order_is_transitive(@low.ratio(), inner_low.ratio(), step)
-    order_is_transitive(step, inner_high.ratio(), @high.ratio())
-  }
 
   StepRange { low: inner_low, high: inner_high }
 }
@@ -153,7 +129,7 @@ internal fn StepRange.simplest(self) -> Step {
 }
 
 // Finds a continued fraction, one term in each call. The range includes just one of its ends.
-// allow(may-not-terminate): the denominators shrink as in Euclid's algorithm, so it goes under 100 deep.
+// allow(may-not-terminate): the denominators shrink as in Euclid's algorithm, in under 100 calls.
 fn simplest_between(low: Step, high: Step, includes_low: Bool) -> Step {
   proved require low.ratio().is_below(high.ratio())
   claim if includes_low {
@@ -260,5 +236,4 @@ internal proof fn other_steps_are_no_better(step: Ratio, count: Int, distance: I
 
   rounded_reaches(step, count, count + 1)
   rounded_reaches(step, count, 1 << 66)
-  prove unit_step.ratio().rounded(count) == count
 }

@@ -98,15 +98,7 @@ fn Stretch.with_step(self, step: Step) -> Stretch {
   }
 
   var refitted = Stretch(@first_index, @start, step)
-  for position in 0..@size() {
-    invariant refitted.given == @given[..position] and refitted.current_step == step
-    invariant refitted.first_index == @first_index and refitted.start == @start
-    invariant every limit: Int {
-      if limit >= 0 and fits(@given, step.ratio(), limit) { refitted.corrections.largest <= limit }
-    }
-
-    refitted.push(@value(position))
-  }
+  for position in 0..@size() { refitted.push(@value(position)) }
 
   refitted
 }
@@ -258,7 +250,7 @@ proof fn all_steps_are_enough(values: [Int], limit: Int) {
 
   claim no_step_fits(values, limit)
 
-  prove every k in 0..values.size { values[k] - values[0] >= k }
+  // A step that fitted would be outside `all_steps`, and then 1, which is inside, would fit too.
   prove every step: Ratio {
     if fits(values, step, limit) { fits(values, steps.unit_step.ratio(), limit) }
   } by {

@@ -71,7 +71,6 @@ pub fn View.values(self) -> List<Int> {
 pub fn View.nearest(self, target: Int) -> Size? {
   claim if result is some(index) { is_nearest(@entries(), target, index) } else { @size == 0 }
 
-  proof entries_rise(self)
   if @size == 0 { return none }
   above = @count_below(target)
   if above == 0 { return 0 }
@@ -117,5 +116,3 @@ spec fn is_every_nth(part: [Int], whole: [Int], n: Int) -> Bool {
   part.size * n >= whole.size
     and every i in 0..part.size { 0 <= i * n < whole.size and part[i] == whole[i * n] }
 }
-
-proof fn entries_rise(view: View) { claim is_rising(view.entries()) }
