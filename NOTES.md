@@ -19,3 +19,17 @@
 5. A value that doesn't rise is refused, and changes nothing. Any other is accepted.
 6. A slice, or every nth entry, has just the values that it would have in a plain list.
 7. Every break is listed, and one that's called a gap really has a pause in it.
+
+## Other rules that a user would notice
+- A stretch's step is one of those that fit, in lowest terms. If some need no corrections, it's the
+  one of those with the smallest denominator. Otherwise it may differ slightly from the true rate.
+- The last stretch's step, and the kinds of the latest breaks, may change as values are appended.
+- The rate on each side of a break is the mean spacing, rounded up, of the nearest stretch that has
+  three or more values, or of the last stretch if it has two. If there's no such stretch at all,
+  it's the spacing of the two values before the break.
+- Any two values fit one stretch, so a pause can fall inside a stretch of two. It's reported at the
+  break that ends that stretch, and the gap's `from` and `to` then take it in.
+- Evenly spaced dropouts look like a slower rate, and are reported as one.
+- A target beyond either end of an axis or a view gets that end's index.
+- A negative limit, or an `n` below 1 for `every_nth`, is the caller's mistake and panics.
+  `Limit.of` and `Stride.of` check a number from outside.
