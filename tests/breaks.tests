@@ -39,6 +39,20 @@ test "dropouts in quick succession aren't taken for a slow rate" {
   expect breaks([0, 20, 30, 40, 50]) == [gap(2, 0, 20)]
 }
 
+test "the rate on each side is that of the nearest steady stretch, past any pairs" {
+  // The interval from 290 to 340 is long for the rate after it, but not for the one before.
+  expect breaks([0, 100, 200, 220, 290, 340, 350, 360]) == [new_rate(3), new_rate(5)]
+  expect breaks([0, 10, 20, 70, 140, 160, 260, 360]) == [new_rate(3), new_rate(5)]
+
+  // A slower stretch that's further away doesn't hide a dropout.
+  expect breaks([0, 100, 200, 210, 220, 230, 250, 260, 270]) == [new_rate(3), gap(6, 230, 250)]
+}
+
+test "a pause inside a pair has to be longer than the limit allows" {
+  expect breaks([0, 10, 20, 21, 32, 33, 43, 53], 1) == [new_rate(3), new_rate(5)]
+  expect breaks([0, 10, 20, 21, 33, 34, 44, 54], 1) == [new_rate(3), gap(5, 21, 33)]
+}
+
 test "the last break is judged by the values so far" {
   expect breaks([0, 10, 20, 40]) == [gap(3, 20, 40)]
   expect breaks([0, 10, 20, 40, 60]) == [new_rate(3)]
@@ -83,9 +97,15 @@ test "with jitter, each change of speed is one new rate" (seed: Int) {
   expect breaks(values, 45) == [40, 80, 120, 160].map(index => new_rate(index))
 }
 
+fn ends(found: Break) -> (Int, Int)? {
+  if found.kind is :gap(pause) { (pause.from, pause.to) } else { none }
+}
+
 fn expect_sound(values: [Int], limit: Limit) {
   found = breaks(values, limit)
   expect found.map(each => Int(each.index)) == model.first_indexes(values, limit).filter(i => i > 0)
+
+  expect found.map(each => ends(each)) == model.pauses(values, limit)
 
   // A gap's ends are values beside its break, and they're further apart than the closest two are.
   for each in found {
@@ -97,11 +117,15 @@ fn expect_sound(values: [Int], limit: Limit) {
   }
 }
 
-test "every break is listed, and every gap has a pause" {
+test "every break is listed as the model says, and every gap has a pause" {
   limit = each(0, 1, 1 << 62, Int.max_value())
   for values in model.small_lists(11) + model.extreme_lists() { expect_sound(values, limit) }
 }
 
 test "the same goes for a recording" (seed: Int, limit: u8) {
   expect_sound(model.recording(seed, 80), limit % 10)
+}
+
+test "the same goes for short bursts" (seed: Int, limit: u8) {
+  for size in [4, 7, 12, 60] { expect_sound(model.bursts(seed, size), limit % 3) }
 }

@@ -33,6 +33,43 @@ pub fn first_indexes(values: [Int], limit: Int) -> List<Int> {
   firsts
 }
 
+// The pause at each break, as the values at its two ends, or none if the break is a new rate.
+pub fn pauses(values: [Int], limit: Int) -> List<(Int, Int)?> {
+  firsts = first_indexes(values, limit)
+  runs =
+    List.filled_by(firsts.size, i => copy values[firsts[i]..(firsts.get(i + 1) else values.size)])
+  var found = List<(Int, Int)?>()
+  for i in 1..runs.size {
+    // These intervals are named by the index of the value that ends them.
+    at = firsts[i]
+    intervals: List<Int> = if runs[i - 1].size == 2 { [at - 1, at] } else { [at] }
+    long = intervals.filter(end => {
+      rates_around(runs, i).all(rate => i128(values[end]) - values[end - 1] - rate > limit)
+    })
+
+    if long.is_empty() {
+      found.push(none)
+    } else {
+      found.push((values[long[0] - 1], values[long[long.size - 1]]))
+    }
+  }
+
+  found
+}
+
+// The rates on the two sides of the break that comes before run i.
+fn rates_around(runs: [List<Int>], i: Int) -> List<i128> {
+  steady = List.filled_by(runs.size, j => j).filter(j => {
+    runs[j].size >= 3 or (runs[j].size == 2 and j == runs.size - 1)
+  })
+
+  var sides = List<Int>()
+  if steady.last_where(j => j < i) is some(j) { sides.push(j) }
+  if steady.first_where(j => j >= i) is some(j) { sides.push(j) }
+  if steady.is_empty() { sides.push(i - 1) }
+  sides.map(j => -((i128(runs[j][0]) - runs[j][runs[j].size - 1]).floor_div(runs[j].size - 1)))
+}
+
 pub fn nearest(values: [Int], target: Int) -> Int? {
   var best: Int? = none
   for index, value in values {
@@ -73,6 +110,20 @@ pub fn recording(seed: Int, size: Size) -> List<Int> {
     sevenths += rate
     value = sevenths.floor_div(7) + rng.between(-jitter, jitter)
     if not rng.chance(0.03) and (values.last() else Int.min_value()) < value { values.push(value) }
+  }
+
+  values
+}
+
+// A few values at a time, at spacings that are close enough to tie. Many of its stretches are
+// pairs.
+pub fn bursts(seed: Int, size: Size) -> List<Int> {
+  var rng = random.new(seed), values: List<Int> = [rng.between(-50, 50)]
+  while values.size < size {
+    spacing = rng.between(1, 16)
+    for _ in 0..rng.between(1, 4) {
+      values.push(values[values.size - 1] + spacing + if rng.chance(0.2) { 1 } else { 0 })
+    }
   }
 
   values
