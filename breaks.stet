@@ -18,17 +18,37 @@ pub data Pause { from: Int, to: Int }
 pub fn Axis.breaks(self) -> List<Break> {
   claim result.size == max(0, @stretches().size - 1)
   claim every i, found in result { found.index == @stretches()[i + 1].first_index }
+  claim every i, found in result { follows_the_rule(found.kind, @stretches(), i + 1, @limit) }
 
   all = @stretches()
   spacings = List.filled_by(all.size, i => steady_spacing(all[i], is_last: i == all.size - 1))
   before = carried_forward(spacings)
   after = carried_forward(spacings.reversed()).reversed()
 
+  // Each entry is the rate that the rule names. Those in `after` were carried from the far end.
+  spec backward = after.reversed()
+  prove every i in 0..all.size {
+    if spacings[i] is some(spacing) {
+      shows_a_rate(all, i) and spacing == rate_of(all[i].given) and spacing >= 1
+    } else {
+      not shows_a_rate(all, i)
+    }
+  }
+
+  prove every i in 0..all.size { stands_for(before[i], rate_before(all, i + 1)) }
+  prove every i in 0..all.size { stands_for(backward[i], rate_from(all, all.size - 1 - i)) }
+  prove every i in 0..all.size { stands_for(after[i], rate_from(all, i)) }
+
   var found = List<Break>()
   for i in 1..all.size {
+    invariant found.size == i - 1
+    invariant every j, each in found { follows_the_rule(each.kind, all, j + 1, @limit) }
+
     // With no steady stretch anywhere, the two values before the break are all there is to go by.
     usual = larger(before[i - 1], after[i]) else mean_spacing(all[i - 1])
     kind = break_kind(all[i - 1], all[i].start, longest_usual: usual + @limit)
+    prove usual == usual_spacing(all, i)
+    prove follows_the_rule(kind, all, i, @limit)
     found.push(Break { index: all[i].first_index, kind })
   }
 
@@ -51,17 +71,31 @@ fn break_kind(earlier: Stretch, next: Int, longest_usual: i128) -> BreakKind {
 
 // A stretch's spacing, if it's evidence of a rate. A pair isn't, once a third value has missed it.
 fn steady_spacing(stretch: Stretch, is_last: Bool) -> i128? {
+  proved require stretch.given.size >= 1,
+    stretch.given[0] == stretch.start,
+    is_rising(stretch.given)
+
   if stretch.size() > 2 or (is_last and stretch.size() == 2) { mean_spacing(stretch) } else { none }
 }
 
 // It's rounded up, since a step of 10.4 sometimes puts values 11 apart.
 fn mean_spacing(stretch: Stretch) -> i128 {
+  proved require stretch.given.size >= 2,
+    stretch.given[0] == stretch.start,
+    is_rising(stretch.given)
+  claim result == rate_of(stretch.given) and 1 <= result < 1 << 64
+
   count = stretch.size() - 1
   (i128(stretch.value(count)) - stretch.start + count - 1) / count
 }
 
 // Replaces each none with the latest spacing before it, if there is one.
 fn carried_forward(spacings: [i128?]) -> List<i128?> {
+  claim result.size == spacings.size
+  claim every i in 0..result.size {
+    result[i] == if spacings[i] is none and i > 0 { result[i - 1] } else { spacings[i] }
+  }
+
   var carried = List<i128?>(), latest: i128? = none
   for spacing in spacings {
     latest = spacing else latest
@@ -73,4 +107,66 @@ fn carried_forward(spacings: [i128?]) -> List<i128?> {
 
 fn larger(a: i128?, b: i128?) -> i128? {
   if a is some(first) and b is some(second) { max(first, second) } else { a else b }
+}
+
+// The claims are written in terms of these definitions.
+
+// Whether this is the kind of the break that comes before stretch i. Its pause is made up of the
+// intervals that are too long, out of the one at the break and the one inside a pair before it.
+spec fn follows_the_rule(kind: BreakKind, all: [read Stretch], i: Int, limit: Int) -> Bool {
+  require 1 <= i < all.size, all[i - 1].given.size >= 2
+
+  earlier = all[i - 1].given
+  (before_last, last) = (earlier[earlier.size - 2], earlier[earlier.size - 1])
+  longest = usual_spacing(all, i) + limit
+  is_long_inside = earlier.size == 2 and last - before_last > longest
+  is_long_at_break = all[i].start - last > longest
+  match kind {
+    :new_rate => not is_long_inside and not is_long_at_break
+    :gap(pause) => (is_long_inside or is_long_at_break)
+      and pause.from == (if is_long_inside { before_last } else { last })
+      and pause.to == (if is_long_at_break { all[i].start } else { last })
+  }
+}
+
+// The slower of the rates on the two sides of the break that comes before stretch i. A side that
+// has no rate counts as 0.
+spec fn usual_spacing(all: [read Stretch], i: Int) -> Int {
+  require 1 <= i < all.size
+
+  slower = max(rate_before(all, i), rate_from(all, i))
+  if slower > 0 { slower } else { rate_of(all[i - 1].given) }
+}
+
+spec fn rate_before(all: [read Stretch], i: Int) -> Int {
+  if not (0 < i <= all.size) { return 0 }
+  if shows_a_rate(all, i - 1) { rate_of(all[i - 1].given) } else { rate_before(all, i - 1) }
+}
+
+spec fn rate_from(all: [read Stretch], i: Int) -> Int {
+  decreases all.size - i
+
+  if not (0 <= i < all.size) { return 0 }
+  if shows_a_rate(all, i) { rate_of(all[i].given) } else { rate_from(all, i + 1) }
+}
+
+spec fn shows_a_rate(all: [read Stretch], i: Int) -> Bool {
+  0 <= i < all.size and all[i].given.size >= if i == all.size - 1 { 2 } else { 3 }
+}
+
+// The mean spacing of some rising values, rounded up.
+spec fn rate_of(values: [Int]) -> Int {
+  opaque
+
+  claim if values.size >= 2 and values[0] < values[values.size - 1] { result >= 1 }
+
+  if values.size < 2 {
+    0
+  } else {
+    (values[values.size - 1] - values[0]).ceil_div(values.size - 1)
+  }
+}
+
+spec fn stands_for(spacing: i128?, rate: Int) -> Bool {
+  if spacing is some(known) { known == rate and 1 <= rate < 1 << 64 } else { rate == 0 }
 }

@@ -47,6 +47,7 @@ pub type Axis {
     stretch.first_index == end_of(@closed, i)
       and stretch.is_part_of(@appended)
       and stretch.is_sound(@limit)
+      and stretch.given.size >= 2
       and stretch.end() < @size
       and no_step_fits(stretch.given + [@appended[stretch.end()]], @limit)
   }
@@ -132,6 +133,9 @@ pub fn Axis.stretches(self) -> List<read Stretch> {
   claim result.size == 0 or result[0].first_index == 0
   claim @size == if result.size == 0 { 0 } else { result[result.size - 1].end() }
   claim every i in 1..result.size { result[i].first_index == result[i - 1].end() }
+
+  // Any two values fit one stretch, so only the last can have fewer.
+  claim every i in 1..result.size { result[i - 1].given.size >= 2 }
 
   // Each one's own step keeps it within the limit, and no step would have let it take another
   // value.

@@ -147,6 +147,7 @@ internal fn OpenStretch.extend(edit self, value: Int) -> Bool {
     identical(self, old self) and no_step_fits(@stretch.given + [value], @limit)
   }
 
+  claim result or @stretch.given.size >= 2
   claim @stretch.first_index == old @stretch.first_index and @limit == old @limit
 
   spec longer = @stretch.given + [value]
