@@ -20,6 +20,14 @@ pub fn Axis.breaks(self) -> List<Break> {
   claim every i, found in result { found.index == @stretches()[i + 1].first_index }
   claim every i, found in result { follows_the_rule(found.kind, @stretches(), i + 1, @limit) }
 
+  // Nobody is told that time is missing where the values are as close as they usually are, and a
+  // dropout that stands out on both sides isn't passed off as a new rate.
+  claim every i, found in result {
+    is_believable(found.kind, @stretches()[i].given, @stretches()[i + 1].given, @limit)
+  } by {
+    the_rule_is_believable(found.kind, @stretches(), i + 1, @limit)
+  }
+
   all = @stretches()
   spacings = List.filled_by(all.size, i => steady_spacing(all[i], is_last: i == all.size - 1))
   before = carried_forward(spacings)
@@ -129,6 +137,41 @@ spec fn follows_the_rule(kind: BreakKind, all: [read Stretch], i: Int, limit: In
   }
 }
 
+// Whether the values on the two sides of a break bear out its kind. This compares only their own
+// intervals, and knows nothing of rates. A side with fewer than three values settles nothing.
+spec fn is_believable(kind: BreakKind, earlier: [Int], later: [Int], limit: Int) -> Bool {
+  require earlier.size >= 2, later.size >= 1
+
+  last = earlier[earlier.size - 1]
+  match kind {
+    :new_rate => earlier.size < 3
+      or later.size < 3
+      or not all_closer_than(earlier, later[0] - last - limit)
+      or not all_closer_than(later, later[0] - last - limit)
+    :gap(pause) => pause.from < pause.to
+      and (pause.from == last
+        or (pause.from == earlier[earlier.size - 2]
+          and stands_out(last - pause.from, earlier, later, limit)))
+      and (pause.to == last
+        or (pause.to == later[0] and stands_out(pause.to - last, earlier, later, limit)))
+  }
+}
+
+// Whether each side has two neighbors that are closer than this, by more than the limit.
+spec fn stands_out(interval: Int, earlier: [Int], later: [Int], limit: Int) -> Bool {
+  interval > 1 + limit
+    and (earlier.size < 3 or some_closer_than(earlier, interval - limit))
+    and (later.size < 3 or some_closer_than(later, interval - limit))
+}
+
+spec fn all_closer_than(values: [Int], interval: Int) -> Bool {
+  every k in 1..values.size { values[k] - values[k - 1] < interval }
+}
+
+spec fn some_closer_than(values: [Int], interval: Int) -> Bool {
+  any k in 1..values.size { values[k] - values[k - 1] < interval }
+}
+
 // The slower of the rates on the two sides of the break that comes before stretch i. A side that
 // has no rate counts as 0.
 spec fn usual_spacing(all: [read Stretch], i: Int) -> Int {
@@ -169,4 +212,39 @@ spec fn rate_of(values: [Int]) -> Int {
 
 spec fn stands_for(spacing: i128?, rate: Int) -> Bool {
   if spacing is some(known) { known == rate and 1 <= rate < 1 << 64 } else { rate == 0 }
+}
+
+proof fn the_rule_is_believable(kind: BreakKind, all: [read Stretch], i: Int, limit: Int) {
+  require 1 <= i < all.size, all[i - 1].given.size >= 2, limit >= 0
+  require all[i - 1].is_sound(limit), all[i].is_sound(limit)
+  require follows_the_rule(kind, all, i, limit)
+  claim is_believable(kind, all[i - 1].given, all[i].given, limit)
+
+  (earlier, later) = (all[i - 1].given, all[i].given)
+  inside = earlier[earlier.size - 1] - earlier[earlier.size - 2]
+  at_break = later[0] - earlier[earlier.size - 1]
+  prove usual_spacing(all, i) >= 1
+  prove if earlier.size >= 3 { usual_spacing(all, i) >= rate_of(earlier) }
+  prove if later.size >= 3 { usual_spacing(all, i) >= rate_of(later) }
+  rate_is_among_intervals(earlier, at_break - limit)
+  if later.size >= 3 {
+    rate_is_among_intervals(later, at_break - limit)
+    rate_is_among_intervals(later, inside - limit)
+  }
+}
+
+proof fn rate_is_among_intervals(values: [Int], interval: Int) {
+  require values.size >= 2
+  claim if all_closer_than(values, interval) { rate_of(values) < interval }
+  claim if rate_of(values) < interval { some_closer_than(values, interval) }
+
+  prove if all_closer_than(values, interval) {
+    every k in 0..values.size { values[k] - values[0] <= k * (interval - 1) }
+  }
+
+  prove if not some_closer_than(values, interval) {
+    every k in 0..values.size { values[k] - values[0] >= k * interval }
+  }
+
+  unfold rate_of(values)
 }
