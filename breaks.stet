@@ -33,19 +33,7 @@ pub fn Axis.breaks(self) -> List<Break> {
   before = carried_forward(spacings)
   after = carried_forward(spacings.reversed()).reversed()
 
-  // Each entry is the rate that the rule names. Those in `after` were carried from the far end.
-  spec backward = after.reversed()
-  prove every i in 0..all.size {
-    if spacings[i] is some(spacing) {
-      shows_a_rate(all, i) and spacing == rate_of(all[i].given) and spacing >= 1
-    } else {
-      not shows_a_rate(all, i)
-    }
-  }
-
-  prove every i in 0..all.size { stands_for(before[i], rate_before(all, i + 1)) }
-  prove every i in 0..all.size { stands_for(backward[i], rate_from(all, all.size - 1 - i)) }
-  prove every i in 0..all.size { stands_for(after[i], rate_from(all, i)) }
+  proof carried_spacings_are_the_rates(all, spacings, before, after)
 
   var found = List<Break>()
   for i in 1..all.size {
@@ -212,6 +200,39 @@ spec fn rate_of(values: [Int]) -> Int {
 
 spec fn stands_for(spacing: i128?, rate: Int) -> Bool {
   if spacing is some(known) { known == rate and 1 <= rate < 1 << 64 } else { rate == 0 }
+}
+
+proof fn carried_spacings_are_the_rates(
+  all: [read Stretch],
+  spacings: [i128?],
+  before: [i128?],
+  after: [i128?],
+) {
+  require spacings.size == all.size, before.size == all.size, after.size == all.size
+  require every i in 0..all.size {
+    (spacings[i] is not none) == shows_a_rate(all, i)
+      and stands_for(spacings[i], if shows_a_rate(all, i) { rate_of(all[i].given) } else { 0 })
+  }
+
+  require every i in 0..all.size {
+    before[i] == if spacings[i] is none and i > 0 { before[i - 1] } else { spacings[i] }
+  }
+
+  require every i in 0..all.size {
+    after[i] == if spacings[i] is none and i + 1 < all.size { after[i + 1] } else { spacings[i] }
+  }
+
+  claim every i in 0..all.size { stands_for(before[i], rate_before(all, i + 1)) }
+  claim every i in 0..all.size { stands_for(after[i], rate_from(all, i)) }
+
+  prove every back in 1..=all.size {
+    stands_for(after[all.size - back], rate_from(all, all.size - back))
+  }
+
+  prove every i in 0..all.size { stands_for(after[i], rate_from(all, i)) } by {
+    back = all.size - i
+    prove stands_for(after[all.size - back], rate_from(all, all.size - back))
+  }
 }
 
 proof fn the_rule_is_believable(kind: BreakKind, all: [read Stretch], i: Int, limit: Int) {

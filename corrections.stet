@@ -13,6 +13,7 @@ internal type Corrections {
 }
   claim holds(@words, @width, @size), @largest >= 0, fits(@largest, @width)
   claim every index in 0..@size { -@largest <= @at(index) <= @largest }
+  claim @largest == 0 or any index in 0..@size { @at(index) == @largest or @at(index) == -@largest }
 
 internal fn Corrections.new() -> Corrections {
   claim result.size == 0 and result.largest == 0

@@ -137,12 +137,13 @@ pub fn Axis.stretches(self) -> List<read Stretch> {
   // Any two values fit one stretch, so only the last can have fewer.
   claim every i in 1..result.size { result[i - 1].given.size >= 2 }
 
-  // Each one's own step keeps it within the limit, and no step would have let it take another
-  // value.
+  // Each one reports its values truly and is within the limit, and no step would have let it take
+  // another value.
   claim every stretch in result {
     stretch.is_part_of(@appended)
       and stretch.is_sound(@limit)
-      and stretch.keeps_within(@limit)
+      and stretch.reports_truly()
+      and stretch.largest_correction() <= @limit
       and (stretch.end() == @size
         or no_step_fits(stretch.given + [@appended[stretch.end()]], @limit))
   }

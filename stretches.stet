@@ -18,15 +18,30 @@ pub type Stretch {
     @given[k] == @start + @current_step.ratio().rounded(k) + @corrections.at(k)
   }
 
-pub fn Stretch.size(self) -> Size { @corrections.size }
+pub fn Stretch.size(self) -> Size {
+  claim result == @given.size
+
+  @corrections.size
+}
 
 // Returns none if the stretch has only one value so far.
 pub fn Stretch.step(self) -> Step? {
+  claim if result is some(step) {
+    @given.size > 1 and step == @current_step
+  } else {
+    @given.size <= 1
+  }
+
   if @size() > 1 { @current_step } else { none }
 }
 
 // How far its values stray from the step, in either direction. If it's 0, none are stored.
-pub fn Stretch.largest_correction(self) -> Int { @corrections.largest }
+pub fn Stretch.largest_correction(self) -> Int {
+  claim every k in 0..@given.size { -result <= @correction(k) <= result }
+  claim result == 0 or any k in 0..@given.size { @correction(k).abs() == result }
+
+  @corrections.largest
+}
 
 internal fn Stretch.value(self, position: Size) -> Int {
   claim result == @given[position]
@@ -223,8 +238,25 @@ internal spec fn Stretch.is_sound(self, limit: Int) -> Bool {
   @given.size >= 1 and @given[0] == @start and is_rising(@given) and @corrections.largest <= limit
 }
 
-internal spec fn Stretch.keeps_within(self, limit: Int) -> Bool {
-  fits(@given, @current_step.ratio(), limit)
+spec fn Stretch.correction(self, position: Int) -> Int {
+  require 0 <= position < @given.size
+
+  @given[position] - @start - @current_step.ratio().rounded(position)
+}
+
+// Whether all that a user can read of it is true of its values. Its step keeps them within its
+// largest correction, and wouldn't keep them within any less.
+internal spec fn Stretch.reports_truly(self) -> Bool {
+  largest = @largest_correction()
+  @given.size == @size()
+    and @given.first() == @start
+    and if @step() is some(step) {
+      @given.size >= 2
+        and fits(@given, step.ratio(), largest)
+        and not fits(@given, step.ratio(), largest - 1)
+    } else {
+      @given.size == 1 and largest == 0
+    }
 }
 
 internal spec fn Stretch.end(self) -> Int { @first_index + @given.size }

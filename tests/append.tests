@@ -42,6 +42,7 @@ fn expect_like_model(values: [Int], limit: Limit) {
 
   // The step that's reported is the one that the corrections are measured from.
   for stretch in axis.stretches() {
+    expect (stretch.step() is none) == (stretch.size() == 1)
     step = stretch.step() else continue
     corrections = List.filled_by(stretch.size(), k => {
       rounded = (step.numerator * k).div_round(step.denominator, :half_up) else panic("it fits")
