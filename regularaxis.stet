@@ -65,6 +65,15 @@ pub fn Axis.of(values: [Int], limit: Limit) -> Axis fails NotRising {
   claim succeeds == is_rising(values)
   claim if succeeds { result.appended == values and result.limit == limit }
 
+  // A refusal names the first value that doesn't rise.
+  claim if fails NotRising(refusal) {
+    1 <= refusal.index < values.size
+      and is_rising(values[..refusal.index])
+      and refusal.last == values[refusal.index - 1]
+      and refusal.value == values[refusal.index]
+      and refusal.value <= refusal.last
+  }
+
   var axis = Axis(limit)
   for index, value in values {
     invariant axis.appended == values[..index] and axis.limit == limit
@@ -82,6 +91,10 @@ pub fn Axis.append(edit self, value: Int) fails NotRising {
     @appended == old @appended + [value] and @limit == old @limit
   } else {
     identical(self, old self)
+  }
+
+  claim if fails NotRising(refusal) {
+    refusal.index == @size and refusal.last == @appended.last() and refusal.value == value
   }
 
   if @last is some(last) and value <= last { fail NotRising { index: @size, last, value } }

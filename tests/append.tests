@@ -20,12 +20,14 @@ test "a dropout and a change of speed each start a stretch" {
 test "a value that doesn't rise is refused, and the axis carries on as before" {
   var axis = Axis.of([10, 20, 30], 0)
   value = each(30, 29, Int.min_value())
-  expect axis.append(value) fails NotRising { index: 3, last: 30, .. }
+  expect axis.append(value) fails NotRising(refusal)
+    and refusal == NotRising { index: 3, last: 30, value }
   axis.append(40)
   expect axis.size == 4 and axis.get(3) == 40 and axis.stretches().size == 1
 }
 
 expect Axis.of([1, 3, 2], 0) fails NotRising { index: 2, last: 3, value: 2 }
+expect Axis.of([1, 3, 3, 0], 0) fails NotRising { index: 2, last: 3, value: 3 }
 
 expect "{NotRising { index: 2, last: 3, value: 2 }}"
   == "2 can't go at index 2, since it isn't above 3"
