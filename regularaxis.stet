@@ -47,6 +47,7 @@ pub type Axis {
     stretch.first_index == end_of(@closed, i)
       and stretch.is_part_of(@appended)
       and stretch.is_sound(@limit)
+      and stretch.has_simplest_step()
       and stretch.given.size >= 2
       and stretch.end() < @size
       and no_step_fits(stretch.given + [@appended[stretch.end()]], @limit)
@@ -155,6 +156,7 @@ pub fn Axis.stretches(self) -> List<read Stretch> {
   claim every stretch in result {
     stretch.is_part_of(@appended)
       and stretch.is_sound(@limit)
+      and stretch.has_simplest_step()
       and stretch.reports_truly()
       and stretch.largest_correction() <= @limit
       and (stretch.end() == @size
@@ -163,7 +165,11 @@ pub fn Axis.stretches(self) -> List<read Stretch> {
 
   var all = List<read Stretch>()
   for stretch in @closed { all.push(stretch) }
-  if @open is some(open) { all.push(open.stretch) }
+  if @open is some(open) {
+    proof stretches.step_is_simplest(open)
+    all.push(open.stretch)
+  }
+
   all
 }
 

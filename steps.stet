@@ -123,7 +123,8 @@ fn Step.leaning_toward(self, other: Step) -> Step {
 // The step in the range with the smallest denominator, and the least of those. It's in lowest
 // terms.
 internal fn StepRange.simplest(self) -> Step {
-  claim @contains(result.ratio())
+  claim @contains(result.ratio()) and @has_none_simpler(result.ratio())
+  claim result.ratio().is_in_lowest_terms() by { unfold result.ratio().is_in_lowest_terms() }
 
   simplest_between(@low, @high, includes_low: true)
 }
@@ -132,14 +133,16 @@ internal fn StepRange.simplest(self) -> Step {
 // allow(may-not-terminate): the denominators shrink as in Euclid's algorithm, in under 100 calls.
 fn simplest_between(low: Step, high: Step, includes_low: Bool) -> Step {
   proved require low.ratio().is_below(high.ratio())
-  claim if includes_low {
-    not result.ratio().is_below(low.ratio()) and result.ratio().is_below(high.ratio())
-  } else {
-    low.ratio().is_below(result.ratio()) and not high.ratio().is_below(result.ratio())
+  claim result.ratio().is_between(low.ratio(), high.ratio(), includes_low)
+  claim every other: Ratio {
+    if other.is_between(low.ratio(), high.ratio(), includes_low) {
+      result.ratio().is_as_simple_as(other)
+    }
   }
 
   whole = low.numerator / low.denominator
   low_rest = low.numerator % low.denominator
+  proof whole_part_is_least(low.ratio(), high.ratio(), includes_low, whole)
   if includes_low and low_rest == 0 { return Step { numerator: whole, denominator: 1 } }
 
   next = Step { numerator: whole + 1, denominator: 1 }
@@ -168,6 +171,33 @@ fn simplest_between(low: Step, high: Step, includes_low: Bool) -> Step {
 
   proof reciprocals_swap_order(low.ratio(), found.ratio(), whole, inner.ratio())
   proof reciprocals_swap_order(high.ratio(), found.ratio(), whole, inner.ratio())
+  prove every other: Ratio {
+    if other.is_between(low.ratio(), high.ratio(), includes_low) {
+      found.ratio().is_as_simple_as(other)
+    }
+  } by {
+    prove other.numerator > whole * other.denominator
+    flipped = Ratio {
+      numerator: other.denominator,
+      denominator: other.numerator - whole * other.denominator,
+    }
+
+    reciprocals_swap_order(low.ratio(), other, whole, flipped)
+    reciprocals_swap_order(high.ratio(), other, whole, flipped)
+    if low_rest != 0 {
+      prove flipped.is_between(
+        Ratio { numerator: high.denominator, denominator: high_rest },
+        Ratio { numerator: low.denominator, denominator: low_rest },
+        not includes_low,
+      )
+    } else {
+      prove flipped.numerator * high_rest >= high.denominator * flipped.denominator
+      prove flipped.numerator * high_rest >= high.denominator
+    }
+
+    prove inner.ratio().is_as_simple_as(flipped)
+  }
+
   found
 }
 
@@ -198,6 +228,44 @@ internal spec fn Ratio.is_below(self, other: Ratio) -> Bool {
 
 internal spec fn StepRange.contains(self, step: Ratio) -> Bool {
   not step.is_below(@low.ratio()) and step.is_below(@high.ratio())
+}
+
+spec fn Ratio.is_between(self, low: Ratio, high: Ratio, includes_low: Bool) -> Bool {
+  if includes_low {
+    not @is_below(low) and @is_below(high)
+  } else {
+    low.is_below(self) and not high.is_below(self)
+  }
+}
+
+internal spec fn Ratio.is_as_simple_as(self, other: Ratio) -> Bool {
+  @numerator <= other.numerator and @denominator <= other.denominator
+}
+
+internal spec fn StepRange.has_none_simpler(self, step: Ratio) -> Bool {
+  every other: Ratio {
+    if @contains(other) { step.is_as_simple_as(other) }
+  }
+}
+
+internal spec fn Ratio.is_in_lowest_terms(self) -> Bool {
+  opaque
+
+  claim if @denominator == 1 { result }
+
+  every other: Ratio {
+    if not @is_below(other) and not other.is_below(self) { @denominator <= other.denominator }
+  }
+}
+
+proof fn whole_part_is_least(low: Ratio, high: Ratio, includes_low: Bool, whole: Int) {
+  require whole >= 0, whole * low.denominator <= low.numerator
+  claim every other: Ratio {
+    if other.is_between(low, high, includes_low) {
+      other.numerator >= whole
+        and (other.numerator > whole or (includes_low and whole * low.denominator == low.numerator))
+    }
+  }
 }
 
 proof fn rounded_reaches(step: Ratio, count: Int, distance: Int) {

@@ -130,15 +130,21 @@ internal type OpenStretch {
   // The stretch's size when its corrections were last worked out again.
   refitted_at: Size,
 }
-  claim @stretch.is_sound(@limit)
+  claim @stretch.is_sound(@limit) and @stretch.current_step.ratio().is_in_lowest_terms()
   claim every step: Ratio {
     @allowed.contains(step)
       == (steps.all_steps.contains(step) and fits(@stretch.given, step, @limit))
   }
 
   claim if @exact is some(exact) {
-    @stretch.corrections.largest == 0 and every step: Ratio {
-      if exact.contains(step) { fits(@stretch.given, step, 0) }
+    @stretch.corrections.largest == 0
+      and exact.has_none_simpler(@stretch.current_step.ratio())
+      and every step: Ratio {
+        exact.contains(step) == (steps.all_steps.contains(step) and fits(@stretch.given, step, 0))
+      }
+  } else {
+    every step: Ratio {
+      not (steps.all_steps.contains(step) and fits(@stretch.given, step, 0))
     }
   }
 
@@ -171,7 +177,7 @@ internal fn OpenStretch.extend(edit self, value: Int) -> Bool {
   proof one_more_value(@stretch.given, value, @limit)
   proof one_more_value(@stretch.given, value, 0)
   @allowed = @allowed.narrowed(count, distance, @limit) else {
-    proof all_steps_are_enough(longer, @limit)
+    proof other_steps_fit_no_better(longer, @limit)
     return false
   }
 
@@ -191,8 +197,9 @@ internal fn OpenStretch.extend(edit self, value: Int) -> Bool {
 }
 
 internal fn OpenStretch.close(take self) -> Stretch {
-  claim identical(result, old @stretch)
+  claim identical(result, old @stretch) and result.has_simplest_step()
 
+  proof step_is_simplest(self)
   take @stretch
 }
 
@@ -202,7 +209,7 @@ internal fn OpenStretch.close(take self) -> Stretch {
 // edge of what's allowed, where the very next value could rule it out, so it's only tried when the
 // stretch has doubled. A step from the middle lasts until the range has shrunk by a fifth.
 fn next_step(allowed: StepRange, count: Size, distance: i128, has_doubled: Bool) -> Step {
-  claim allowed.contains(result.ratio())
+  claim allowed.contains(result.ratio()) and result.ratio().is_in_lowest_terms()
 
   if has_doubled and allowed.narrowed(count, distance, 0) is some(on_target) {
     return on_target.simplest()
@@ -259,11 +266,30 @@ internal spec fn Stretch.reports_truly(self) -> Bool {
     }
 }
 
+// Whether its step is in lowest terms, and it has corrections only if every step would need them.
+// If some steps need none, it has the one of those with the smallest denominator.
+internal spec fn Stretch.has_simplest_step(self) -> Bool {
+  opaque
+
+  @current_step.ratio().is_in_lowest_terms() and every other: Ratio {
+    if fits(@given, other, 0) {
+      @corrections.largest == 0 and @current_step.denominator <= other.denominator
+    }
+  }
+}
+
 internal spec fn Stretch.end(self) -> Int { @first_index + @given.size }
 
 // Whether its values are those that the axis has at its indexes.
 internal spec fn Stretch.is_part_of(self, values: [Int]) -> Bool {
   @end() <= values.size and every k in 0..@given.size { @given[k] == values[@first_index + k] }
+}
+
+internal proof fn step_is_simplest(open: OpenStretch) {
+  claim open.stretch.has_simplest_step()
+
+  other_steps_fit_no_better(open.stretch.given, 0)
+  unfold open.stretch.has_simplest_step()
 }
 
 proof fn one_more_value(values: [Int], value: Int, limit: Int) {
@@ -274,18 +300,14 @@ proof fn one_more_value(values: [Int], value: Int, limit: Int) {
   }
 }
 
-proof fn all_steps_are_enough(values: [Int], limit: Int) {
+// If a step outside `all_steps` fits, then so does 1, which is inside.
+proof fn other_steps_fit_no_better(values: [Int], limit: Int) {
   require is_rising(values), 0 <= limit < 1 << 63
   require every value in values { -(1 << 63) <= value < 1 << 63 }
-  require every step: Ratio {
-    not (steps.all_steps.contains(step) and fits(values, step, limit))
-  }
-
-  claim no_step_fits(values, limit)
-
-  // A step that fitted would be outside `all_steps`, and then 1, which is inside, would fit too.
-  prove every step: Ratio {
-    if fits(values, step, limit) { fits(values, steps.unit_step.ratio(), limit) }
+  claim every step: Ratio {
+    if fits(values, step, limit) and not steps.all_steps.contains(step) {
+      fits(values, steps.unit_step.ratio(), limit)
+    }
   } by {
     prove every k in 0..values.size {
       steps.unit_step.ratio().ends_near(k, values[k] - values[0], limit)
