@@ -39,7 +39,7 @@ fn Step.is_below(self, other: Step) -> Bool {
 
 // The steps from `low` up to `high`, including `low` but not `high`.
 internal type StepRange { low: Step, high: Step }
-  claim @low.ratio().is_below(@high.ratio())
+  claim @low.numerator >= @low.denominator and @low.ratio().is_below(@high.ratio())
 
 // All the steps worth trying. Rising integers are at least 1 apart, so if a smaller step fits them
 // then so does 1. A step of 2^66 overshoots any Int by more than any limit.
@@ -126,79 +126,77 @@ internal fn StepRange.simplest(self) -> Step {
   claim @contains(result.ratio()) and @has_none_simpler(result.ratio())
   claim result.ratio().is_in_lowest_terms() by { unfold result.ratio().is_in_lowest_terms() }
 
-  simplest_between(@low, @high, includes_low: true)
+  // Each pass finds one term of a continued fraction. The range includes just one of its ends.
+  var low = @low, high = @high, includes_low = true, terms = Terms {}
+  loop {
+    invariant low.numerator >= low.denominator and low.ratio().is_below(high.ratio())
+    invariant terms.lead_to(self, low.ratio(), high.ratio(), includes_low)
+
+    whole = low.numerator / low.denominator
+    low_rest = Int(low.numerator % low.denominator)
+    proof whole_part_is_least(low.ratio(), high.ratio(), includes_low, whole)
+    if includes_low and low_rest == 0 {
+      prove whole_ratio(whole).is_simplest(low.ratio(), high.ratio(), includes_low)
+      return terms.ending_in(whole)
+    }
+
+    next = Step { numerator: whole + 1, denominator: 1 }
+    if next.is_below(high) or (not includes_low and not high.is_below(next)) {
+      prove next.ratio().is_simplest(low.ratio(), high.ratio(), includes_low)
+      return terms.ending_in(whole + 1)
+    }
+
+    prove low.numerator == whole * low.denominator + low_rest
+    proof order_is_transitive(whole_ratio(whole), low.ratio(), high.ratio())
+    prove high.numerator > whole * high.denominator
+
+    // Both ends have the same whole part. Taking the reciprocals of what's left swaps them.
+    high_rest = Int(high.numerator - whole * high.denominator)
+    longer = terms.and_then(whole)
+    if low_rest == 0 {
+      // The reciprocals have no upper end, so the first whole number among them will do.
+      last = high.denominator.ceil_div(high_rest)
+      proof last_term_is_simplest(high.ratio(), whole, last, low.ratio())
+      proof terms_compose(terms, longer, whole, whole_ratio(last))
+      return longer.ending_in(last)
+    }
+
+    inner_low = Step { numerator: high.denominator, denominator: high_rest }
+    inner_high = Step { numerator: low.denominator, denominator: low_rest }
+    proof reciprocals_swap_order(high.ratio(), low.ratio(), whole, inner_high.ratio())
+    proof terms_still_lead(self, terms, longer, low.ratio(), high.ratio(), includes_low, whole)
+    (low, high, includes_low, terms) = (inner_low, inner_high, not includes_low, longer)
+  }
 }
 
-// Finds a continued fraction, one term in each call. The range includes just one of its ends.
-// allow(may-not-terminate): the denominators shrink as in Euclid's algorithm, in under 100 calls.
-fn simplest_between(low: Step, high: Step, includes_low: Bool) -> Step {
-  proved require low.ratio().is_below(high.ratio())
-  claim result.ratio().is_between(low.ratio(), high.ratio(), includes_low)
-  claim every other: Ratio {
-    if other.is_between(low.ratio(), high.ratio(), includes_low) {
-      result.ratio().is_as_simple_as(other)
-    }
+// The first terms of a continued fraction, kept as its last two convergents.
+type Terms {
+  numerator: i128 = 1,
+  denominator: i128 = 0,
+  earlier_numerator: i128 = 0,
+  earlier_denominator: i128 = 1,
+}
+  claim @numerator >= 0, @earlier_numerator >= 0, @numerator + @earlier_numerator >= 1
+  claim @denominator >= 0, @earlier_denominator >= 0, @denominator + @earlier_denominator >= 1
+
+fn Terms.and_then(self, term: i128) -> Terms {
+  proved require term >= 1
+  claim result.are(self, term)
+
+  Terms {
+    numerator: term * @numerator + @earlier_numerator,
+    denominator: term * @denominator + @earlier_denominator,
+    earlier_numerator: @numerator,
+    earlier_denominator: @denominator,
   }
+}
 
-  whole = low.numerator / low.denominator
-  low_rest = low.numerator % low.denominator
-  proof whole_part_is_least(low.ratio(), high.ratio(), includes_low, whole)
-  if includes_low and low_rest == 0 { return Step { numerator: whole, denominator: 1 } }
+fn Terms.ending_in(self, term: i128) -> Step {
+  proved require term >= 1
+  claim result.ratio() == @completed(whole_ratio(term))
 
-  next = Step { numerator: whole + 1, denominator: 1 }
-  if next.is_below(high) or (not includes_low and not high.is_below(next)) { return next }
-
-  prove low.numerator == whole * low.denominator + low_rest
-  proof order_is_transitive(Ratio { numerator: whole, denominator: 1 }, low.ratio(), high.ratio())
-  prove high.numerator > whole * high.denominator
-
-  // Both ends have the same whole part. Taking the reciprocals of what's left swaps them.
-  high_rest = Int(high.numerator - whole * high.denominator)
-  inner = if low_rest == 0 {
-    // The reciprocals have no upper end, so the first whole number among them will do.
-    Step { numerator: high.denominator.ceil_div(high_rest), denominator: 1 }
-  } else {
-    inner_low = Step { numerator: high.denominator, denominator: high_rest }
-    inner_high = Step { numerator: low.denominator, denominator: Int(low_rest) }
-    proof reciprocals_swap_order(high.ratio(), low.ratio(), whole, inner_high.ratio())
-    simplest_between(inner_low, inner_high, not includes_low)
-  }
-
-  found = Step {
-    numerator: whole * inner.numerator + inner.denominator,
-    denominator: Int(inner.numerator),
-  }
-
-  proof reciprocals_swap_order(low.ratio(), found.ratio(), whole, inner.ratio())
-  proof reciprocals_swap_order(high.ratio(), found.ratio(), whole, inner.ratio())
-  prove every other: Ratio {
-    if other.is_between(low.ratio(), high.ratio(), includes_low) {
-      found.ratio().is_as_simple_as(other)
-    }
-  } by {
-    prove other.numerator > whole * other.denominator
-    flipped = Ratio {
-      numerator: other.denominator,
-      denominator: other.numerator - whole * other.denominator,
-    }
-
-    reciprocals_swap_order(low.ratio(), other, whole, flipped)
-    reciprocals_swap_order(high.ratio(), other, whole, flipped)
-    if low_rest != 0 {
-      prove flipped.is_between(
-        Ratio { numerator: high.denominator, denominator: high_rest },
-        Ratio { numerator: low.denominator, denominator: low_rest },
-        not includes_low,
-      )
-    } else {
-      prove flipped.numerator * high_rest >= high.denominator * flipped.denominator
-      prove flipped.numerator * high_rest >= high.denominator
-    }
-
-    prove inner.ratio().is_as_simple_as(flipped)
-  }
-
-  found
+  all = @and_then(term)
+  Step { numerator: all.numerator, denominator: Int(all.denominator) }
 }
 
 // The claims are written in terms of these definitions.
@@ -242,6 +240,54 @@ internal spec fn Ratio.is_as_simple_as(self, other: Ratio) -> Bool {
   @numerator <= other.numerator and @denominator <= other.denominator
 }
 
+spec fn Ratio.is_simplest(self, low: Ratio, high: Ratio, includes_low: Bool) -> Bool {
+  @is_between(low, high, includes_low) and every other: Ratio {
+    if other.is_between(low, high, includes_low) { @is_as_simple_as(other) }
+  }
+}
+
+spec fn whole_ratio(whole: Int) -> Ratio { Ratio { numerator: whole, denominator: 1 } }
+
+// `whole + 1 / self`
+spec fn Ratio.under(self, whole: Int) -> Ratio {
+  require @numerator >= 1
+
+  Ratio { numerator: whole * @numerator + @denominator, denominator: @numerator }
+}
+
+// `1 / (self - whole)`
+spec fn Ratio.inside(self, whole: Int) -> Ratio {
+  require @numerator > whole * @denominator
+
+  Ratio { numerator: @denominator, denominator: @numerator - whole * @denominator }
+}
+
+// The fraction that starts with these terms, and goes on with those of `rest`.
+spec fn Terms.completed(self, rest: Ratio) -> Ratio {
+  require rest.numerator >= 1
+
+  Ratio {
+    numerator: @numerator * rest.numerator + @earlier_numerator * rest.denominator,
+    denominator: @denominator * rest.numerator + @earlier_denominator * rest.denominator,
+  }
+}
+
+spec fn Terms.are(self, earlier: Terms, term: Int) -> Bool {
+  @numerator == term * earlier.numerator + earlier.earlier_numerator
+    and @denominator == term * earlier.denominator + earlier.earlier_denominator
+    and @earlier_numerator == earlier.numerator
+    and @earlier_denominator == earlier.denominator
+}
+
+// Whether the simplest fraction between `low` and `high` completes the range's simplest one.
+spec fn Terms.lead_to(self, range: StepRange, low: Ratio, high: Ratio, includes_low: Bool) -> Bool {
+  every rest: Ratio {
+    if rest.numerator >= 1 and rest.is_simplest(low, high, includes_low) {
+      @completed(rest).is_simplest(range.low.ratio(), range.high.ratio(), includes_low: true)
+    }
+  }
+}
+
 internal spec fn StepRange.has_none_simpler(self, step: Ratio) -> Bool {
   every other: Ratio {
     if @contains(other) { step.is_as_simple_as(other) }
@@ -265,6 +311,86 @@ proof fn whole_part_is_least(low: Ratio, high: Ratio, includes_low: Bool, whole:
       other.numerator >= whole
         and (other.numerator > whole or (includes_low and whole * low.denominator == low.numerator))
     }
+  }
+}
+
+proof fn terms_compose(terms: Terms, longer: Terms, whole: Int, rest: Ratio) {
+  require whole >= 1, rest.numerator >= 1, longer.are(terms, whole)
+  claim longer.completed(rest) == terms.completed(rest.under(whole))
+}
+
+proof fn terms_still_lead(
+  range: StepRange,
+  terms: Terms,
+  longer: Terms,
+  low: Ratio,
+  high: Ratio,
+  includes_low: Bool,
+  whole: Int,
+) {
+  require whole >= 1,
+    low.numerator > whole * low.denominator,
+    high.numerator > whole * high.denominator
+  require longer.are(terms, whole), terms.lead_to(range, low, high, includes_low)
+  claim longer.lead_to(range, high.inside(whole), low.inside(whole), not includes_low)
+
+  prove every rest: Ratio {
+    if rest.numerator >= 1
+        and rest.is_simplest(high.inside(whole), low.inside(whole), not includes_low) {
+      longer.completed(rest).is_simplest(range.low.ratio(), range.high.ratio(), includes_low: true)
+    }
+  } by {
+    reciprocal_is_simplest(rest, low, high, includes_low, whole)
+    terms_compose(terms, longer, whole, rest)
+  }
+}
+
+proof fn reciprocal_is_simplest(
+  rest: Ratio,
+  low: Ratio,
+  high: Ratio,
+  includes_low: Bool,
+  whole: Int,
+) {
+  require whole >= 1,
+    low.numerator > whole * low.denominator,
+    high.numerator > whole * high.denominator
+  require rest.numerator >= 1,
+    rest.is_simplest(high.inside(whole), low.inside(whole), not includes_low)
+  claim rest.under(whole).is_simplest(low, high, includes_low)
+
+  reciprocals_swap_order(low, rest.under(whole), whole, rest)
+  reciprocals_swap_order(high, rest.under(whole), whole, rest)
+  prove every other: Ratio {
+    if other.is_between(low, high, includes_low) { rest.under(whole).is_as_simple_as(other) }
+  } by {
+    order_is_transitive(whole_ratio(whole), low, other)
+    reciprocals_swap_order(low, other, whole, other.inside(whole))
+    reciprocals_swap_order(high, other, whole, other.inside(whole))
+    prove other.inside(whole).is_between(high.inside(whole), low.inside(whole), not includes_low)
+    prove rest.is_as_simple_as(other.inside(whole))
+  }
+}
+
+proof fn last_term_is_simplest(high: Ratio, whole: Int, last: Int, low: Ratio) {
+  require whole >= 1,
+    low.numerator == whole * low.denominator,
+    high.numerator > whole * high.denominator
+  require last == high.denominator.ceil_div(high.numerator - whole * high.denominator)
+  claim last >= 1 and whole_ratio(last).under(whole).is_simplest(low, high, includes_low: false)
+
+  high_rest = high.numerator - whole * high.denominator
+  prove (last - 1) * high_rest < high.denominator <= last * high_rest
+  found = whole_ratio(last).under(whole)
+  reciprocals_swap_order(low, found, whole, whole_ratio(last))
+  reciprocals_swap_order(high, found, whole, whole_ratio(last))
+  prove every other: Ratio {
+    if other.is_between(low, high, includes_low: false) { found.is_as_simple_as(other) }
+  } by {
+    prove other.numerator > whole * other.denominator
+    reciprocals_swap_order(high, other, whole, other.inside(whole))
+    prove other.denominator * high_rest >= high.denominator
+    prove other.denominator >= last
   }
 }
 
