@@ -197,75 +197,3 @@ spec fn rate_of(values: [Int]) -> Int {
     (values[values.size - 1] - values[0]).ceil_div(values.size - 1)
   }
 }
-
-spec fn stands_for(spacing: i128?, rate: Int) -> Bool {
-  if spacing is some(known) { known == rate and 1 <= rate < 1 << 64 } else { rate == 0 }
-}
-
-proof fn carried_spacings_are_the_rates(
-  all: [read Stretch],
-  spacings: [i128?],
-  before: [i128?],
-  after: [i128?],
-) {
-  require spacings.size == all.size, before.size == all.size, after.size == all.size
-  require every i in 0..all.size {
-    (spacings[i] is not none) == shows_a_rate(all, i)
-      and stands_for(spacings[i], if shows_a_rate(all, i) { rate_of(all[i].given) } else { 0 })
-  }
-
-  require every i in 0..all.size {
-    before[i] == if spacings[i] is none and i > 0 { before[i - 1] } else { spacings[i] }
-  }
-
-  require every i in 0..all.size {
-    after[i] == if spacings[i] is none and i + 1 < all.size { after[i + 1] } else { spacings[i] }
-  }
-
-  claim every i in 0..all.size { stands_for(before[i], rate_before(all, i + 1)) }
-  claim every i in 0..all.size { stands_for(after[i], rate_from(all, i)) }
-
-  prove every back in 1..=all.size {
-    stands_for(after[all.size - back], rate_from(all, all.size - back))
-  }
-
-  prove every i in 0..all.size { stands_for(after[i], rate_from(all, i)) } by {
-    back = all.size - i
-    prove stands_for(after[all.size - back], rate_from(all, all.size - back))
-  }
-}
-
-proof fn the_rule_is_believable(kind: BreakKind, all: [read Stretch], i: Int, limit: Int) {
-  require 1 <= i < all.size, all[i - 1].given.size >= 2, limit >= 0
-  require all[i - 1].is_sound(limit), all[i].is_sound(limit)
-  require follows_the_rule(kind, all, i, limit)
-  claim is_believable(kind, all[i - 1].given, all[i].given, limit)
-
-  (earlier, later) = (all[i - 1].given, all[i].given)
-  inside = earlier[earlier.size - 1] - earlier[earlier.size - 2]
-  at_break = later[0] - earlier[earlier.size - 1]
-  prove usual_spacing(all, i) >= 1
-  prove if earlier.size >= 3 { usual_spacing(all, i) >= rate_of(earlier) }
-  prove if later.size >= 3 { usual_spacing(all, i) >= rate_of(later) }
-  rate_is_among_intervals(earlier, at_break - limit)
-  if later.size >= 3 {
-    rate_is_among_intervals(later, at_break - limit)
-    rate_is_among_intervals(later, inside - limit)
-  }
-}
-
-proof fn rate_is_among_intervals(values: [Int], interval: Int) {
-  require values.size >= 2
-  claim if all_closer_than(values, interval) { rate_of(values) < interval }
-  claim if rate_of(values) < interval { some_closer_than(values, interval) }
-
-  prove if all_closer_than(values, interval) {
-    every k in 0..values.size { values[k] - values[0] <= k * (interval - 1) }
-  }
-
-  prove if not some_closer_than(values, interval) {
-    every k in 0..values.size { values[k] - values[0] >= k * interval }
-  }
-
-  unfold rate_of(values)
-}

@@ -3,7 +3,7 @@
 
 pub module
 
-part breaks, views
+part breaks, views, proofs/breaks
 
 import ./steps
 import ./stretches { OpenStretch, is_rising, no_step_fits, splits_at }
