@@ -16,6 +16,7 @@ pub data Pause { from: Int, to: Int }
 // them, by more than the limit. Otherwise it's a new rate. The latest breaks may change their kind
 // as more values show what rate follows them.
 pub fn Axis.breaks(self) -> List<Break> {
+  claim never panics
   claim result.size == max(0, @stretches().size - 1)
   claim every i, found in result { found.index == @stretches()[i + 1].first_index }
   claim every i, found in result { follows_the_rule(found.kind, @stretches(), i + 1, @limit) }
@@ -79,6 +80,7 @@ fn mean_spacing(stretch: Stretch) -> i128 {
   proved require stretch.given.size >= 2,
     stretch.given[0] == stretch.start,
     is_rising(stretch.given)
+  claim never panics
   claim result == rate_of(stretch.given) and 1 <= result < 1 << 64
 
   count = stretch.size() - 1

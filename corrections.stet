@@ -23,6 +23,7 @@ internal fn Corrections.new() -> Corrections {
 
 internal fn Corrections.get(self, index: Size) -> Int {
   require index < @size
+  claim never panics
   claim result == @at(index)
 
   read_packed(@words, @width, index)
@@ -30,6 +31,8 @@ internal fn Corrections.get(self, index: Size) -> Int {
 
 internal fn Corrections.push(edit self, correction: Int) {
   require correction > Int.min_value()
+  proved require @size < Size.largest()
+  claim never panics
   claim @size == old @size + 1 and @at(old @size) == correction
   claim every index in 0..old @size { @at(index) == (old self).at(index) }
   claim @largest == max(old @largest, correction.abs())
@@ -59,6 +62,8 @@ table width_for(largest: Int) -> Width {
 
 fn repacked(words: [u64], size: Size, width: Width, new_width: Width) -> List<u64> {
   proved require every index in 0..size { fits(packed_at(words, width, index), new_width) }
+  proved require holds(words, width, size)
+  claim never panics
   claim holds(result, new_width, size)
   claim every index in 0..size {
     packed_at(result, new_width, index) == packed_at(words, width, index)
@@ -73,6 +78,8 @@ fn repacked(words: [u64], size: Size, width: Width, new_width: Width) -> List<u6
 }
 
 fn read_packed(words: [u64], width: Width, index: Size) -> Int {
+  proved require index * width < 64 * words.size or width == 0
+  claim never panics
   claim result == packed_at(words, width, index)
 
   if width == 0 { return 0 }
@@ -83,6 +90,7 @@ fn read_packed(words: [u64], width: Width, index: Size) -> Int {
 // Adds a number after the `size` that the words already hold.
 fn push_packed(edit words: List<u64>, width: Width, size: Size, number: Int) {
   proved require holds(words, width, size), fits(number, width)
+  claim never panics
   claim holds(words, width, size + 1) and packed_at(words, width, size) == number
   claim every index in 0..size {
     packed_at(words, width, index) == packed_at(old words, width, index)

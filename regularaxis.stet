@@ -3,6 +3,9 @@
 
 pub module
 
+must only panic explicitly
+must terminate
+
 part breaks, views, proofs/breaks
 
 import ./steps
@@ -56,6 +59,7 @@ pub type Axis {
 // Makes an empty axis. Corrections are measured from a stretch's first value, which has its own
 // jitter, so for values that stray by up to j each way, a limit of 2j keeps them in one stretch.
 pub fn Axis.new(limit: Limit) -> Axis {
+  claim never panics
   claim result.appended == [] and result.limit == limit
 
   Axis { limit, size: 0, closed: [], open: none, last: none, appended: proof_only([]) }
@@ -63,6 +67,7 @@ pub fn Axis.new(limit: Limit) -> Axis {
 
 // Makes an axis by appending each of the values.
 pub fn Axis.of(values: [Int], limit: Limit) -> Axis fails NotRising {
+  claim never panics except [out_of_indexes]
   claim succeeds == is_rising(values)
   claim if succeeds { result.appended == values and result.limit == limit }
 
@@ -87,6 +92,7 @@ pub fn Axis.of(values: [Int], limit: Limit) -> Axis fails NotRising {
 
 // Adds a value at the end. If it isn't above the last one, this fails and changes nothing.
 pub fn Axis.append(edit self, value: Int) fails NotRising {
+  claim never panics except [out_of_indexes]
   claim succeeds == every earlier in old @appended { earlier < value }
   claim if succeeds {
     @appended == old @appended + [value] and @limit == old @limit
@@ -99,6 +105,7 @@ pub fn Axis.append(edit self, value: Int) fails NotRising {
   }
 
   if @last is some(last) and value <= last { fail NotRising { index: @size, last, value } }
+  if @size == Size.largest() { out_of_indexes(self) }
 
   is_extended = edit @open is some(open) and open.extend(value)
   if not is_extended {
@@ -114,6 +121,7 @@ pub fn Axis.append(edit self, value: Int) fails NotRising {
 
 // Returns the value at an index, or none if there's no such index.
 pub fn Axis.get(self, index: Int) -> Int? {
+  claim never panics
   claim result == @appended.get(index)
 
   if 0 <= index < @size { @value(index) } else { none }
@@ -122,6 +130,7 @@ pub fn Axis.get(self, index: Int) -> Int? {
 // Returns the index of the value that's nearest the target, or the earlier of two that are equally
 // near. A target beyond either end gets that end. Returns none only if the axis is empty.
 pub fn Axis.nearest(self, target: Int) -> Size? {
+  claim never panics
   claim if result is some(index) { is_nearest(@appended, target, index) } else { @size == 0 }
 
   @view().nearest(target)
@@ -129,6 +138,7 @@ pub fn Axis.nearest(self, target: Int) -> Size? {
 
 // Returns how many values are below the target, which is the index of the first one that isn't.
 pub fn Axis.count_below(self, target: Int) -> Size {
+  claim never panics
   claim splits_at(@appended, target, result)
 
   open = @open else return 0
@@ -143,6 +153,8 @@ pub fn Axis.count_below(self, target: Int) -> Size {
 
 // Lists the stretches in order. The last one may still grow, and change its step.
 pub fn Axis.stretches(self) -> List<read Stretch> {
+  claim never panics
+
   // They cover the values in order.
   claim result.size == 0 or result[0].first_index == 0
   claim @size == if result.size == 0 { 0 } else { result[result.size - 1].end() }
@@ -173,8 +185,16 @@ pub fn Axis.stretches(self) -> List<read Stretch> {
   all
 }
 
+// At 40 ns a value, it would take 90 years of appending to get here.
+fn out_of_indexes(axis: Axis) -> never {
+  proved require axis.appended.size == 1 << 56
+
+  panic("an axis can't hold more than {axis.size} values")
+}
+
 fn Axis.value(self, index: Size) -> Int {
   proved require index < @size
+  claim never panics
   claim result == @appended[index]
 
   open = @open else panic("an axis with values has an open stretch")

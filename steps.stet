@@ -1,7 +1,7 @@
 // Fractional steps, and the ranges of them that fit some values.
 //
-// Two Ints can be 2^64 apart, so distances and numerators are i128s. A numerator stays below 2^69
-// and a denominator is a small multiple of a stretch's size, so their products fit too.
+// Two Ints can be 2^64 apart, so distances and numerators are i128s. `Ratio.is_bounded` says how
+// large a step's parts can get, and their products fit too.
 
 part proofs/steps
 
@@ -19,6 +19,8 @@ internal const unit_step = Step { numerator: 1, denominator: 1 }
 
 // How far `count` steps go, to the nearest whole number. A half is rounded up.
 internal fn Step.distance(self, count: Size) -> i128 {
+  proved require @ratio().is_bounded()
+  claim never panics
   claim result == @ratio().rounded(count)
 
   (2 * @numerator * count + @denominator) / (2 * i128(@denominator))
@@ -26,6 +28,8 @@ internal fn Step.distance(self, count: Size) -> i128 {
 
 // The fewest steps that go at least this far.
 internal fn Step.count_to_reach(self, distance: i128) -> i128 {
+  proved require @ratio().is_bounded(), distance < 1 << 65
+  claim never panics
   claim result >= 0
   claim every count: Size { (count >= result) == (@ratio().rounded(count) >= distance) }
 
@@ -34,6 +38,8 @@ internal fn Step.count_to_reach(self, distance: i128) -> i128 {
 }
 
 fn Step.is_below(self, other: Step) -> Bool {
+  proved require @ratio().is_bounded(), other.ratio().is_bounded()
+  claim never panics
   claim result == @ratio().is_below(other.ratio())
 
   @numerator * other.denominator < other.numerator * @denominator
@@ -41,6 +47,7 @@ fn Step.is_below(self, other: Step) -> Bool {
 
 // The steps from `low` up to `high`, including `low` but not `high`.
 internal type StepRange { low: Step, high: Step }
+  claim @low.ratio().is_bounded() and @high.ratio().is_bounded()
   claim @low.numerator >= @low.denominator and @low.ratio().is_below(@high.ratio())
 
 // All the steps worth trying. Rising integers are at least 1 apart, so if a smaller step fits them
@@ -51,6 +58,8 @@ internal const all_steps = StepRange {
 }
 
 internal fn StepRange.has(self, step: Step) -> Bool {
+  proved require step.ratio().is_bounded()
+  claim never panics
   claim result == @contains(step.ratio())
 
   not step.is_below(@low) and step.is_below(@high)
@@ -60,6 +69,9 @@ internal fn StepRange.has(self, step: Step) -> Bool {
 // none if there are no such steps.
 internal fn StepRange.narrowed(self, count: Size, distance: i128, limit: Int) -> StepRange? {
   require count >= 1, distance >= 1, limit >= 0
+  proved require @is_from_values(), distance < 1 << 64
+  claim never panics
+  claim if result is some(kept) { kept.is_from_values() }
   claim every step: Ratio {
     (result is some(kept) and kept.contains(step))
       == (@contains(step) and step.ends_near(count, distance, limit))
@@ -87,11 +99,14 @@ internal fn StepRange.narrowed(self, count: Size, distance: i128, limit: Int) ->
     order_is_transitive(step, least, @low.ratio())
   }
 
+  proof ends_stay_small(self, low.ratio(), high.ratio(), too_far.ratio())
   if low.is_below(high) { StepRange { low, high } } else { none }
 }
 
 // A part of the range that leaves out at least a fifth of it at each end.
 internal fn StepRange.middle(self) -> StepRange {
+  proved require @is_from_values()
+  claim never panics
   claim every step: Ratio {
     if result.contains(step) { @contains(step) }
   }
@@ -109,6 +124,10 @@ internal fn StepRange.middle(self) -> StepRange {
 
 // The same fraction, written with a denominator that's more than half of the given one.
 fn Step.expanded_toward(self, denominator: Int) -> Step {
+  proved require 1 <= denominator <= 1 << 57, @numerator <= 1 << 66, @denominator <= 1 << 57
+  proved require @numerator * denominator <= (1 << 66) * @denominator
+  claim never panics
+  claim result.numerator <= 1 << 66 and result.denominator <= 1 << 57
   claim not result.ratio().is_below(@ratio()) and not @ratio().is_below(result.ratio())
 
   factor = max(1, denominator / @denominator)
@@ -125,6 +144,8 @@ fn Step.leaning_toward(self, other: Step) -> Step {
 // The step in the range with the smallest denominator, and the least of those. It's in lowest
 // terms.
 internal fn StepRange.simplest(self) -> Step {
+  claim never panics
+  claim result.ratio().is_bounded()
   claim @contains(result.ratio()) and @has_none_simpler(result.ratio())
   claim result.ratio().is_in_lowest_terms() by { unfold result.ratio().is_in_lowest_terms() }
 
@@ -133,6 +154,9 @@ internal fn StepRange.simplest(self) -> Step {
   loop {
     invariant low.numerator >= low.denominator and low.ratio().is_below(high.ratio())
     invariant terms.lead_to(self, low.ratio(), high.ratio(), includes_low)
+    invariant low.ratio().is_bounded() and high.ratio().is_bounded()
+    invariant terms.completed((if includes_low { low } else { high }).ratio()) == @low.ratio()
+    decreases low.denominator + high.denominator
 
     whole = low.numerator / low.denominator
     low_rest = Int(low.numerator % low.denominator)
@@ -154,7 +178,11 @@ internal fn StepRange.simplest(self) -> Step {
 
     // Both ends have the same whole part. Taking the reciprocals of what's left swaps them.
     high_rest = Int(high.numerator - whole * high.denominator)
+    spec included = (if includes_low { low } else { high }).ratio()
+    prove 1 <= whole <= included.numerator and included.numerator > whole * included.denominator
+    prove terms.completed(whole_ratio(whole)).is_as_simple_as(terms.completed(included))
     longer = terms.and_then(whole)
+    proof terms_compose(terms, longer, whole, included.inside(whole))
     if low_rest == 0 {
       // The reciprocals have no upper end, so the first whole number among them will do.
       last = high.denominator.ceil_div(high_rest)
@@ -183,6 +211,8 @@ type Terms {
 
 fn Terms.and_then(self, term: i128) -> Terms {
   proved require term >= 1
+  proved require @completed(whole_ratio(term)).is_bounded()
+  claim never panics
   claim result.are(self, term)
 
   Terms {
@@ -195,6 +225,8 @@ fn Terms.and_then(self, term: i128) -> Terms {
 
 fn Terms.ending_in(self, term: i128) -> Step {
   proved require term >= 1
+  proved require @completed(whole_ratio(term)).is_bounded()
+  claim never panics
   claim result.ratio() == @completed(whole_ratio(term))
 
   all = @and_then(term)
@@ -208,6 +240,18 @@ internal spec data Ratio { numerator: Int, denominator: Int } where denominator 
 
 internal spec fn Step.ratio(self) -> Ratio {
   Ratio { numerator: @numerator, denominator: @denominator }
+}
+
+// Whether its parts are small enough that no product of them, or with a Size, overflows an i128.
+internal spec fn Ratio.is_bounded(self) -> Bool {
+  @numerator <= 3 << 66 and @denominator <= 3 << 57
+}
+
+// Whether its ends are as small as narrowing leaves them, which gives `middle` room to work.
+internal spec fn StepRange.is_from_values(self) -> Bool {
+  max(@low.numerator, @high.numerator) <= 1 << 66
+    and max(@low.denominator, @high.denominator) <= 1 << 57
+    and @high.numerator * @low.denominator <= (1 << 66) * @high.denominator
 }
 
 internal spec fn Ratio.rounded(self, count: Int) -> Int {

@@ -83,7 +83,7 @@ test "the middle of a range isn't empty, and is a fifth of the way in from each 
 }
 
 test "the longest and widest stretch that there could be doesn't overflow" {
-  count = each(1, 3, 1 << 48)
+  count = each(1, 3, 1 << 48, Size.largest())
   limit = each(0, Int.max_value())
   distance = i128(Int.max_value()) - Int.min_value()
   range = try all_steps.narrowed(count, distance, limit)

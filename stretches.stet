@@ -15,12 +15,13 @@ pub type Stretch {
   // The values that it was given.
   internal readonly given: ProofOnly<List<Int>>,
 }
-  claim @given.size == @corrections.size
+  claim @given.size == @corrections.size and @current_step.ratio().is_bounded()
   claim every k in 0..@given.size {
     @given[k] == @start + @current_step.ratio().rounded(k) + @corrections.at(k)
   }
 
 pub fn Stretch.size(self) -> Size {
+  claim never panics
   claim result == @given.size
 
   @corrections.size
@@ -28,6 +29,7 @@ pub fn Stretch.size(self) -> Size {
 
 // Returns none if the stretch has only one value so far.
 pub fn Stretch.step(self) -> Step? {
+  claim never panics
   claim if result is some(step) {
     @given.size > 1 and step == @current_step
   } else {
@@ -39,6 +41,7 @@ pub fn Stretch.step(self) -> Step? {
 
 // How far its values stray from the step, in either direction. If it's 0, none are stored.
 pub fn Stretch.largest_correction(self) -> Int {
+  claim never panics
   claim every k in 0..@given.size { -result <= @correction(k) <= result }
   claim result == 0 or any k in 0..@given.size { @correction(k).abs() == result }
 
@@ -46,6 +49,8 @@ pub fn Stretch.largest_correction(self) -> Int {
 }
 
 internal fn Stretch.value(self, position: Size) -> Int {
+  proved require position < @given.size
+  claim never panics
   claim result == @given[position]
 
   Int(@start + @current_step.distance(position) + @corrections.get(position))
@@ -54,6 +59,7 @@ internal fn Stretch.value(self, position: Size) -> Int {
 // How many of its values are below the target.
 internal fn Stretch.count_below(self, target: Int) -> Size {
   proved require is_rising(@given)
+  claim never panics
   claim splits_at(@given, target, result)
 
   // The step places the answer to within the largest correction. That leaves nothing to search if
@@ -75,6 +81,8 @@ internal fn Stretch.count_below(self, target: Int) -> Size {
 
 // The first position that's this far from the start before it's corrected, or else the size.
 fn Stretch.position_reaching(self, distance: i128) -> Size {
+  proved require distance < 1 << 65
+  claim never panics
   claim result <= @given.size
   claim every k in 0..@given.size {
     (k >= result) == (@current_step.ratio().rounded(k) >= distance)
@@ -84,6 +92,8 @@ fn Stretch.position_reaching(self, distance: i128) -> Size {
 }
 
 fn Stretch.new(first_index: Size, start: Int, step: Step) -> Stretch {
+  proved require step.ratio().is_bounded()
+
   Stretch {
     first_index,
     start,
@@ -95,6 +105,8 @@ fn Stretch.new(first_index: Size, start: Int, step: Step) -> Stretch {
 
 fn Stretch.push(edit self, value: Int) {
   spec correction = value - (old @start) - (old @current_step).ratio().rounded(old @given.size)
+  proved require @given.size < Size.largest(), -(1 << 63) < correction < 1 << 63
+  claim never panics
   claim @given == old @given + [value]
   claim @first_index == old @first_index
     and @start == old @start
@@ -108,6 +120,8 @@ fn Stretch.push(edit self, value: Int) {
 // The same values, with their corrections measured from another step.
 fn Stretch.with_step(self, step: Step) -> Stretch {
   proved require @given.size >= 1, @given[0] == @start
+  proved require step.ratio().is_bounded(), fits(@given, step.ratio(), Int.max_value())
+  claim never panics
   claim result.given == @given and result.first_index == @first_index and result.start == @start
   claim result.current_step == step
   claim every limit: Int {
@@ -133,6 +147,7 @@ internal type OpenStretch {
   refitted_at: Size,
 }
   claim @stretch.is_sound(@limit) and @stretch.current_step.ratio().is_in_lowest_terms()
+  claim @allowed.is_from_values()
   claim every step: Ratio {
     @allowed.contains(step)
       == (steps.all_steps.contains(step) and fits(@stretch.given, step, @limit))
@@ -140,6 +155,7 @@ internal type OpenStretch {
 
   claim if @exact is some(exact) {
     @stretch.corrections.largest == 0
+      and exact.is_from_values()
       and exact.has_none_simpler(@stretch.current_step.ratio())
       and every step: Ratio {
         exact.contains(step) == (steps.all_steps.contains(step) and fits(@stretch.given, step, 0))
@@ -152,6 +168,7 @@ internal type OpenStretch {
 
 internal fn OpenStretch.new(first_index: Size, start: Int, limit: Int) -> OpenStretch {
   proved require limit >= 0
+  claim never panics
   claim result.stretch.given == [start] and result.stretch.first_index == first_index
   claim result.limit == limit
 
@@ -164,6 +181,8 @@ internal fn OpenStretch.new(first_index: Size, start: Int, limit: Int) -> OpenSt
 // all the corrections within the limit.
 internal fn OpenStretch.extend(edit self, value: Int) -> Bool {
   proved require value > @stretch.given[@stretch.given.size - 1]
+  proved require @stretch.given.size < Size.largest()
+  claim never panics
   claim if result {
     @stretch.given == old @stretch.given + [value]
   } else {
@@ -211,6 +230,9 @@ internal fn OpenStretch.close(take self) -> Stretch {
 // edge of what's allowed, where the very next value could rule it out, so it's only tried when the
 // stretch has doubled. A step from the middle lasts until the range has shrunk by a fifth.
 fn next_step(allowed: StepRange, count: Size, distance: i128, has_doubled: Bool) -> Step {
+  proved require allowed.is_from_values(), count >= 1, 1 <= distance < 1 << 64
+  claim never panics
+  claim result.ratio().is_bounded()
   claim allowed.contains(result.ratio()) and result.ratio().is_in_lowest_terms()
 
   if has_doubled and allowed.narrowed(count, distance, 0) is some(on_target) {

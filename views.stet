@@ -12,6 +12,7 @@ pub type View { axis: read Axis, first: Size, stride: Stride, pub readonly size:
 
 // Views the whole axis.
 pub fn Axis.view(self) -> View {
+  claim never panics
   claim result.entries() == @appended
 
   View { axis: self, first: 0, stride: 1, size: @size }
@@ -20,6 +21,7 @@ pub fn Axis.view(self) -> View {
 // Views the entries from `start` up to but not including `end`. Returns none unless
 // 0 <= start <= end <= size.
 pub fn Axis.slice(self, start: Int, end: Int) -> View? {
+  claim never panics
   claim is_slice(result, @appended, start, end)
 
   @view().slice(start, end)
@@ -27,6 +29,7 @@ pub fn Axis.slice(self, start: Int, end: Int) -> View? {
 
 // Views the entries at 0, n, 2n and so on.
 pub fn Axis.every_nth(self, n: Stride) -> View {
+  claim never panics
   claim is_every_nth(result.entries(), @appended, n)
 
   @view().every_nth(n)
@@ -34,6 +37,7 @@ pub fn Axis.every_nth(self, n: Stride) -> View {
 
 // Copies all the values into a list.
 pub fn Axis.values(self) -> List<Int> {
+  claim never panics
   claim result == @appended
 
   @view().values()
@@ -42,6 +46,7 @@ pub fn Axis.values(self) -> List<Int> {
 // A view's methods mean the same as an axis's, and count in the view's own indexes.
 
 pub fn View.slice(self, start: Int, end: Int) -> View? {
+  claim never panics
   claim is_slice(result, @entries(), start, end)
 
   if not (0 <= start <= end <= @size) { return none }
@@ -49,6 +54,7 @@ pub fn View.slice(self, start: Int, end: Int) -> View? {
 }
 
 pub fn View.every_nth(self, n: Stride) -> View {
+  claim never panics
   claim is_every_nth(result.entries(), @entries(), n)
 
   // With at most one entry left, the stride doesn't matter, and multiplying it could overflow.
@@ -57,18 +63,21 @@ pub fn View.every_nth(self, n: Stride) -> View {
 }
 
 pub fn View.get(self, index: Int) -> Int? {
+  claim never panics
   claim result == @entries().get(index)
 
   if 0 <= index < @size { @value(index) } else { none }
 }
 
 pub fn View.values(self) -> List<Int> {
+  claim never panics
   claim result == @entries()
 
   List.filled_by(@size, index => @value(index))
 }
 
 pub fn View.nearest(self, target: Int) -> Size? {
+  claim never panics
   claim if result is some(index) { is_nearest(@entries(), target, index) } else { @size == 0 }
 
   if @size == 0 { return none }
@@ -79,6 +88,7 @@ pub fn View.nearest(self, target: Int) -> Size? {
 }
 
 pub fn View.count_below(self, target: Int) -> Size {
+  claim never panics
   claim splits_at(@entries(), target, result)
 
   past_first = @axis.count_below(target) - @first
@@ -89,6 +99,7 @@ fn View.axis_index(self, index: Size) -> Size { @first + index * @stride }
 
 fn View.value(self, index: Size) -> Int {
   proved require index < @size
+  claim never panics
   claim result == @entries()[index]
 
   @axis.value(@axis_index(index))

@@ -185,3 +185,18 @@ internal proof fn other_steps_are_no_better(step: Ratio, count: Int, distance: I
   rounded_reaches(step, count, count + 1)
   rounded_reaches(step, count, 1 << 66)
 }
+
+// A range's high end is at most `too_far`, whose denominator is that of any new low end.
+proof fn ends_stay_small(range: StepRange, low: Ratio, high: Ratio, too_far: Ratio) {
+  require range.is_from_values(), too_far.numerator <= 1 << 66
+  require low.denominator == range.low.denominator or low.denominator == too_far.denominator
+  require not too_far.is_below(high), not range.high.ratio().is_below(high)
+  claim high.numerator * low.denominator <= (1 << 66) * high.denominator
+
+  order_is_transitive(Ratio { numerator: 1 << 66, denominator: low.denominator }, high, too_far)
+  order_is_transitive(
+    Ratio { numerator: 1 << 66, denominator: low.denominator },
+    high,
+    range.high.ratio(),
+  )
+}
