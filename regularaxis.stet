@@ -8,7 +8,8 @@ must terminate
 
 part breaks, views, proofs/breaks
 
-import ./steps
+import cost
+import ./steps { halvings }
 import ./stretches { OpenStretch, is_rising, no_step_fits, splits_at }
 
 pub type Step = steps.Step
@@ -122,6 +123,8 @@ pub fn Axis.append(edit self, value: Int) fails NotRising {
 // Returns the value at an index, or none if there's no such index.
 pub fn Axis.get(self, index: Int) -> Int? {
   claim never panics
+  claim never allocates
+  claim cost.steps() <= stretch_search_steps
   claim result == @appended.get(index)
 
   if 0 <= index < @size { @value(index) } else { none }
@@ -131,6 +134,8 @@ pub fn Axis.get(self, index: Int) -> Int? {
 // near. A target beyond either end gets that end. Returns none only if the axis is empty.
 pub fn Axis.nearest(self, target: Int) -> Size? {
   claim never panics
+  claim never allocates
+  claim cost.steps() <= 3 * stretch_search_steps + halvings(2 * @limit)
   claim if result is some(index) { is_nearest(@appended, target, index) } else { @size == 0 }
 
   @view().nearest(target)
@@ -139,6 +144,8 @@ pub fn Axis.nearest(self, target: Int) -> Size? {
 // Returns how many values are below the target, which is the index of the first one that isn't.
 pub fn Axis.count_below(self, target: Int) -> Size {
   claim never panics
+  claim never allocates
+  claim cost.steps() <= stretch_search_steps + halvings(2 * @limit)
   claim splits_at(@appended, target, result)
 
   open = @open else return 0
@@ -148,6 +155,7 @@ pub fn Axis.count_below(self, target: Int) -> Size {
     @closed.get(@closed.partition_point(each => each.start < target) - 1) else return 0
   }
 
+  proof steps.halvings_are_monotonic(2 * stretch.largest_correction(), 2 * @limit)
   stretch.first_index + stretch.count_below(target)
 }
 
@@ -195,6 +203,7 @@ fn out_of_indexes(axis: Axis) -> never {
 fn Axis.value(self, index: Size) -> Int {
   proved require index < @size
   claim never panics
+  claim cost.steps() <= stretch_search_steps
   claim result == @appended[index]
 
   open = @open else panic("an axis with values has an open stretch")
@@ -206,6 +215,9 @@ fn Axis.value(self, index: Size) -> Int {
 
   stretch.value(index - stretch.first_index)
 }
+
+// The most that a binary search among the stretches can take, however many there are.
+const stretch_search_steps = 64
 
 // The index that follows the first `count` of these stretches.
 spec fn end_of(run: [Stretch], count: Int) -> Int {

@@ -254,6 +254,13 @@ internal spec fn StepRange.is_from_values(self) -> Bool {
     and @high.numerator * @low.denominator <= (1 << 66) * @high.denominator
 }
 
+// How many times a number can be halved before it's 0, which is the work of a binary search.
+internal spec fn halvings(number: Int) -> Int {
+  claim result >= 0
+
+  if number <= 0 { 0 } else { 1 + halvings(number / 2) }
+}
+
 internal spec fn Ratio.rounded(self, count: Int) -> Int {
   opaque
 

@@ -2,8 +2,9 @@
 
 part proofs/stretches
 
+import cost
 import ./corrections { Corrections }
-import ./steps { Ratio, Step, StepRange }
+import ./steps { Ratio, Step, StepRange, halvings, halvings_are_monotonic }
 
 // The value at position k is `start`, plus k steps rounded to a whole number, plus a correction.
 pub type Stretch {
@@ -15,7 +16,8 @@ pub type Stretch {
   // The values that it was given.
   internal readonly given: ProofOnly<List<Int>>,
 }
-  claim @given.size == @corrections.size and @current_step.ratio().is_bounded()
+  claim @given.size == @corrections.size
+  claim @current_step.numerator >= @current_step.denominator and @current_step.ratio().is_bounded()
   claim every k in 0..@given.size {
     @given[k] == @start + @current_step.ratio().rounded(k) + @corrections.at(k)
   }
@@ -51,6 +53,7 @@ pub fn Stretch.largest_correction(self) -> Int {
 internal fn Stretch.value(self, position: Size) -> Int {
   proved require position < @given.size
   claim never panics
+  claim cost.steps() == 0
   claim result == @given[position]
 
   Int(@start + @current_step.distance(position) + @corrections.get(position))
@@ -60,6 +63,8 @@ internal fn Stretch.value(self, position: Size) -> Int {
 internal fn Stretch.count_below(self, target: Int) -> Size {
   proved require is_rising(@given)
   claim never panics
+  claim cost.steps() <= halvings(@uncertain_positions())
+  claim cost.steps() <= halvings(2 * @corrections.largest)
   claim splits_at(@given, target, result)
 
   // The step places the answer to within the largest correction. That leaves nothing to search if
@@ -67,12 +72,18 @@ internal fn Stretch.count_below(self, target: Int) -> Size {
   distance = i128(target) - @start
   var low = @position_reaching(distance - @corrections.largest)
   var high = @position_reaching(distance + @corrections.largest)
+  proof few_positions_are_uncertain(self, distance, low, high)
+  proof halvings_are_monotonic(high - low, @uncertain_positions())
+  proof halvings_are_monotonic(high - low, 2 * @corrections.largest)
+  spec most = halvings(high - low)
   while low < high {
+    invariant cost.steps() + halvings(high - low) <= most
     invariant low <= high <= @given.size
     invariant every k in 0..low { @given[k] < target }
     invariant every k in high..@given.size { @given[k] >= target }
 
     middle = (low + high) / 2
+    proof halvings_are_monotonic(high - middle - 1, (high - low) / 2)
     if @value(middle) < target { low = middle + 1 } else { high = middle }
   }
 
@@ -92,7 +103,7 @@ fn Stretch.position_reaching(self, distance: i128) -> Size {
 }
 
 fn Stretch.new(first_index: Size, start: Int, step: Step) -> Stretch {
-  proved require step.ratio().is_bounded()
+  proved require step.numerator >= step.denominator, step.ratio().is_bounded()
 
   Stretch {
     first_index,
@@ -120,7 +131,8 @@ fn Stretch.push(edit self, value: Int) {
 // The same values, with their corrections measured from another step.
 fn Stretch.with_step(self, step: Step) -> Stretch {
   proved require @given.size >= 1, @given[0] == @start
-  proved require step.ratio().is_bounded(), fits(@given, step.ratio(), Int.max_value())
+  proved require step.numerator >= step.denominator, step.ratio().is_bounded()
+  proved require fits(@given, step.ratio(), Int.max_value())
   claim never panics
   claim result.given == @given and result.first_index == @first_index and result.start == @start
   claim result.current_step == step
@@ -267,6 +279,12 @@ internal spec fn splits_at(values: [Int], target: Int, count: Int) -> Bool {
 // Whether it has values, they rise from its start, and no correction is beyond the limit.
 internal spec fn Stretch.is_sound(self, limit: Int) -> Bool {
   @given.size >= 1 and @given[0] == @start and is_rising(@given) and @corrections.largest <= limit
+}
+
+// How many positions the corrections' whole range can span. That's 0 if there are none, and 1 if
+// they're within half a step.
+spec fn Stretch.uncertain_positions(self) -> Int {
+  (2 * @corrections.largest * @current_step.denominator).ceil_div(@current_step.numerator)
 }
 
 spec fn Stretch.correction(self, position: Int) -> Int {

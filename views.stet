@@ -13,6 +13,8 @@ pub type View { axis: read Axis, first: Size, stride: Stride, pub readonly size:
 // Views the whole axis.
 pub fn Axis.view(self) -> View {
   claim never panics
+  claim never allocates
+  claim cost.steps() == 0
   claim result.entries() == @appended
 
   View { axis: self, first: 0, stride: 1, size: @size }
@@ -22,6 +24,8 @@ pub fn Axis.view(self) -> View {
 // 0 <= start <= end <= size.
 pub fn Axis.slice(self, start: Int, end: Int) -> View? {
   claim never panics
+  claim never allocates
+  claim cost.steps() == 0
   claim is_slice(result, @appended, start, end)
 
   @view().slice(start, end)
@@ -30,6 +34,8 @@ pub fn Axis.slice(self, start: Int, end: Int) -> View? {
 // Views the entries at 0, n, 2n and so on.
 pub fn Axis.every_nth(self, n: Stride) -> View {
   claim never panics
+  claim never allocates
+  claim cost.steps() == 0
   claim is_every_nth(result.entries(), @appended, n)
 
   @view().every_nth(n)
@@ -47,6 +53,8 @@ pub fn Axis.values(self) -> List<Int> {
 
 pub fn View.slice(self, start: Int, end: Int) -> View? {
   claim never panics
+  claim never allocates
+  claim cost.steps() == 0
   claim is_slice(result, @entries(), start, end)
 
   if not (0 <= start <= end <= @size) { return none }
@@ -55,6 +63,8 @@ pub fn View.slice(self, start: Int, end: Int) -> View? {
 
 pub fn View.every_nth(self, n: Stride) -> View {
   claim never panics
+  claim never allocates
+  claim cost.steps() == 0
   claim is_every_nth(result.entries(), @entries(), n)
 
   // With at most one entry left, the stride doesn't matter, and multiplying it could overflow.
@@ -64,6 +74,8 @@ pub fn View.every_nth(self, n: Stride) -> View {
 
 pub fn View.get(self, index: Int) -> Int? {
   claim never panics
+  claim never allocates
+  claim cost.steps() <= stretch_search_steps
   claim result == @entries().get(index)
 
   if 0 <= index < @size { @value(index) } else { none }
@@ -78,6 +90,8 @@ pub fn View.values(self) -> List<Int> {
 
 pub fn View.nearest(self, target: Int) -> Size? {
   claim never panics
+  claim never allocates
+  claim cost.steps() <= 3 * stretch_search_steps + halvings(2 * @axis.limit)
   claim if result is some(index) { is_nearest(@entries(), target, index) } else { @size == 0 }
 
   if @size == 0 { return none }
@@ -89,6 +103,8 @@ pub fn View.nearest(self, target: Int) -> Size? {
 
 pub fn View.count_below(self, target: Int) -> Size {
   claim never panics
+  claim never allocates
+  claim cost.steps() <= stretch_search_steps + halvings(2 * @axis.limit)
   claim splits_at(@entries(), target, result)
 
   past_first = @axis.count_below(target) - @first
@@ -100,6 +116,7 @@ fn View.axis_index(self, index: Size) -> Size { @first + index * @stride }
 fn View.value(self, index: Size) -> Int {
   proved require index < @size
   claim never panics
+  claim cost.steps() <= stretch_search_steps
   claim result == @entries()[index]
 
   @axis.value(@axis_index(index))

@@ -148,7 +148,7 @@ proof fn last_term_is_simplest(high: Ratio, whole: Int, last: Int, low: Ratio) {
   }
 }
 
-proof fn rounded_reaches(step: Ratio, count: Int, distance: Int) {
+internal proof fn rounded_reaches(step: Ratio, count: Int, distance: Int) {
   claim (step.rounded(count) >= distance)
     == (2 * step.numerator * count >= (2 * distance - 1) * step.denominator)
 }
@@ -199,4 +199,11 @@ proof fn ends_stay_small(range: StepRange, low: Ratio, high: Ratio, too_far: Rat
     high,
     range.high.ratio(),
   )
+}
+
+internal proof fn halvings_are_monotonic(smaller: Int, larger: Int) {
+  require smaller <= larger
+  claim halvings(smaller) <= halvings(larger)
+
+  if smaller > 0 { halvings_are_monotonic(smaller / 2, larger / 2) }
 }

@@ -33,3 +33,19 @@ proof fn other_steps_fit_no_better(values: [Int], limit: Int) {
     }
   }
 }
+
+proof fn few_positions_are_uncertain(stretch: Stretch, distance: Int, low: Int, high: Int) {
+  spec step = stretch.current_step.ratio()
+  spec largest = stretch.corrections.largest
+
+  require low >= high
+    or (step.rounded(low) >= distance - largest and step.rounded(high - 1) < distance + largest)
+
+  claim high - low <= stretch.uncertain_positions() and high - low <= 2 * largest
+
+  steps.rounded_reaches(step, low, distance - largest)
+  steps.rounded_reaches(step, high - 1, distance + largest)
+  prove if low < high {
+    (high - 1 - low) * step.numerator < 2 * largest * step.denominator
+  }
+}
