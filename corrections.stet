@@ -1,5 +1,7 @@
 // A list of small signed numbers, packed into as few bits as the largest of them needs.
 
+import cost
+
 // The bits that each number takes. It's a power of two, so that no number straddles two words.
 type Width = Int where it is 0 | 2 | 4 | 8 | 16 | 32 | 64
 
@@ -12,6 +14,7 @@ internal type Corrections {
   words: List<u64> = [],
 }
   claim holds(@words, @width, @size), @largest >= 0, fits(@largest, @width)
+  claim @width == 0 or not fits(@largest, @width / 2)  // It's no wider than it has to be.
   claim every index in 0..@size { -@largest <= @at(index) <= @largest }
   claim @largest == 0 or any index in 0..@size { @at(index) == @largest or @at(index) == -@largest }
 
@@ -33,6 +36,8 @@ internal fn Corrections.push(edit self, correction: Int) {
   require correction > Int.min_value()
   proved require @size < Size.largest()
   claim never panics
+  claim @widenings() >= (old self).widenings()
+  claim cost.steps() <= if @widenings() > (old self).widenings() { 2 * @size } else { 1 }
   claim @size == old @size + 1 and @at(old @size) == correction
   claim every index in 0..old @size { @at(index) == (old self).at(index) }
   claim @largest == max(old @largest, correction.abs())
@@ -64,6 +69,7 @@ fn repacked(words: [u64], size: Size, width: Width, new_width: Width) -> List<u6
   proved require every index in 0..size { fits(packed_at(words, width, index), new_width) }
   proved require holds(words, width, size)
   claim never panics
+  claim cost.steps() <= 2 * size
   claim holds(result, new_width, size)
   claim every index in 0..size {
     packed_at(result, new_width, index) == packed_at(words, width, index)
@@ -91,6 +97,7 @@ fn read_packed(words: [u64], width: Width, index: Size) -> Int {
 fn push_packed(edit words: List<u64>, width: Width, size: Size, number: Int) {
   proved require holds(words, width, size), fits(number, width)
   claim never panics
+  claim cost.steps() <= 1
   claim holds(words, width, size + 1) and packed_at(words, width, size) == number
   claim every index in 0..size {
     packed_at(words, width, index) == packed_at(old words, width, index)
@@ -140,6 +147,21 @@ proof fn field_is_in_low_bits(a: u64, b: u64, count: Int, shift: Int, width: Int
 fn is_field(shift: Int, width: Int) -> Bool { 1 <= width <= 64 and 0 <= shift <= 64 - width }
 
 internal spec fn Corrections.at(self, index: Int) -> Int { packed_at(@words, @width, index) }
+
+// The most times that the numbers can have been repacked.
+internal spec fn Corrections.widenings(self) -> Int {
+  claim 0 <= result <= 6 and (result == 0) == (@largest == 0)
+
+  match @width {
+    0 => 0
+    2 => 1
+    4 => 2
+    8 => 3
+    16 => 4
+    32 => 5
+    else => 6
+  }
+}
 
 spec fn packed_at(words: [u64], width: Int, index: Int) -> Int {
   bit = index * width

@@ -105,6 +105,17 @@ pub fn Axis.append(edit self, value: Int) fails NotRising {
     refusal.index == @size and refusal.last == @appended.last() and refusal.value == value
   }
 
+  // It takes constant time, unless it has to go over the last stretch's corrections again.
+  claim cost.steps()
+    <= 131
+      + if @open is some(open)
+          and old @open is some(before)
+          and open.stretch.took_a_pass(before.stretch) {
+            16 * open.stretch.given.size
+          } else {
+            0
+          }
+
   if @last is some(last) and value <= last { fail NotRising { index: @size, last, value } }
   if @size == Size.largest() { out_of_indexes(self) }
 

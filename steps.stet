@@ -5,6 +5,8 @@
 
 part proofs/steps
 
+import cost
+
 // The distance from one value to the next, as an exact fraction.
 pub data Step { numerator: i128, denominator: Int } where numerator >= 1 and denominator >= 1
 
@@ -145,9 +147,12 @@ fn Step.leaning_toward(self, other: Step) -> Step {
 // terms.
 internal fn StepRange.simplest(self) -> Step {
   claim never panics
+  claim cost.steps() <= 128
   claim result.ratio().is_bounded()
   claim @contains(result.ratio()) and @has_none_simpler(result.ratio())
   claim result.ratio().is_in_lowest_terms() by { unfold result.ratio().is_in_lowest_terms() }
+
+  proof area_is_bounded(@low.ratio())
 
   // Each pass finds one term of a continued fraction. The range includes just one of its ends.
   var low = @low, high = @high, includes_low = true, terms = Terms {}
@@ -156,6 +161,7 @@ internal fn StepRange.simplest(self) -> Step {
     invariant terms.lead_to(self, low.ratio(), high.ratio(), includes_low)
     invariant low.ratio().is_bounded() and high.ratio().is_bounded()
     invariant terms.completed((if includes_low { low } else { high }).ratio()) == @low.ratio()
+    invariant cost.steps() + halvings((if includes_low { low } else { high }).ratio().area()) <= 128
     decreases low.denominator + high.denominator
 
     whole = low.numerator / low.denominator
@@ -194,6 +200,7 @@ internal fn StepRange.simplest(self) -> Step {
     inner_low = Step { numerator: high.denominator, denominator: high_rest }
     inner_high = Step { numerator: low.denominator, denominator: low_rest }
     proof reciprocals_swap_order(high.ratio(), low.ratio(), whole, inner_high.ratio())
+    proof area_is_halved(included, whole)
     proof terms_still_lead(self, terms, longer, low.ratio(), high.ratio(), includes_low, whole)
     (low, high, includes_low, terms) = (inner_low, inner_high, not includes_low, longer)
   }

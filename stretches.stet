@@ -118,6 +118,8 @@ fn Stretch.push(edit self, value: Int) {
   spec correction = value - (old @start) - (old @current_step).ratio().rounded(old @given.size)
   proved require @given.size < Size.largest(), -(1 << 63) < correction < 1 << 63
   claim never panics
+  claim @widenings() >= (old self).widenings()
+  claim cost.steps() <= if @widenings() > (old self).widenings() { 2 * @given.size } else { 1 }
   claim @given == old @given + [value]
   claim @first_index == old @first_index
     and @start == old @start
@@ -134,6 +136,7 @@ fn Stretch.with_step(self, step: Step) -> Stretch {
   proved require step.numerator >= step.denominator, step.ratio().is_bounded()
   proved require fits(@given, step.ratio(), Int.max_value())
   claim never panics
+  claim cost.steps() <= 14 * @given.size
   claim result.given == @given and result.first_index == @first_index and result.start == @start
   claim result.current_step == step
   claim every limit: Int {
@@ -141,7 +144,11 @@ fn Stretch.with_step(self, step: Step) -> Stretch {
   }
 
   var refitted = Stretch(@first_index, @start, step)
-  for position in 0..@size() { refitted.push(@value(position)) }
+  for position in 0..@size() {
+    invariant cost.steps() <= 2 * position + 2 * refitted.widenings() * @given.size
+
+    refitted.push(@value(position))
+  }
 
   refitted
 }
@@ -181,6 +188,7 @@ internal type OpenStretch {
 internal fn OpenStretch.new(first_index: Size, start: Int, limit: Int) -> OpenStretch {
   proved require limit >= 0
   claim never panics
+  claim cost.steps() <= 1
   claim result.stretch.given == [start] and result.stretch.first_index == first_index
   claim result.limit == limit
 
@@ -195,6 +203,10 @@ internal fn OpenStretch.extend(edit self, value: Int) -> Bool {
   proved require value > @stretch.given[@stretch.given.size - 1]
   proved require @stretch.given.size < Size.largest()
   claim never panics
+  claim cost.steps()
+    <= if @stretch.took_a_pass(old @stretch) { 129 + 16 * @stretch.given.size } else { 129 }
+  claim @refitted_at
+    == if @stretch.was_refitted(old @stretch) { old @stretch.given.size } else { old @refitted_at }
   claim if result {
     @stretch.given == old @stretch.given + [value]
   } else {
@@ -244,6 +256,7 @@ internal fn OpenStretch.close(take self) -> Stretch {
 fn next_step(allowed: StepRange, count: Size, distance: i128, has_doubled: Bool) -> Step {
   proved require allowed.is_from_values(), count >= 1, 1 <= distance < 1 << 64
   claim never panics
+  claim cost.steps() <= 128
   claim result.ratio().is_bounded()
   claim allowed.contains(result.ratio()) and result.ratio().is_in_lowest_terms()
 
@@ -318,6 +331,18 @@ internal spec fn Stretch.has_simplest_step(self) -> Bool {
       @corrections.largest == 0 and @current_step.denominator <= other.denominator
     }
   }
+}
+
+spec fn Stretch.widenings(self) -> Int { @corrections.widenings() }
+
+// Whether it has corrections, and another step than it had before.
+spec fn Stretch.was_refitted(self, before: Stretch) -> Bool {
+  @corrections.largest > 0 and @current_step != before.current_step
+}
+
+// Whether it was refitted, or has wider corrections than it had before.
+internal spec fn Stretch.took_a_pass(self, before: Stretch) -> Bool {
+  @was_refitted(before) or @widenings() > before.widenings()
 }
 
 internal spec fn Stretch.end(self) -> Int { @first_index + @given.size }

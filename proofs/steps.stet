@@ -32,6 +32,9 @@ spec fn Ratio.inside(self, whole: Int) -> Ratio {
   Ratio { numerator: @denominator, denominator: @numerator - whole * @denominator }
 }
 
+// This at least halves with each term of a continued fraction.
+spec fn Ratio.area(self) -> Int { @numerator * @denominator }
+
 // The fraction that starts with these terms, and goes on with those of `rest`.
 spec fn Terms.completed(self, rest: Ratio) -> Ratio {
   require rest.numerator >= 1
@@ -206,4 +209,30 @@ internal proof fn halvings_are_monotonic(smaller: Int, larger: Int) {
   claim halvings(smaller) <= halvings(larger)
 
   if smaller > 0 { halvings_are_monotonic(smaller / 2, larger / 2) }
+}
+
+proof fn area_is_bounded(step: Ratio) {
+  require step.is_bounded()
+  claim halvings(step.area()) <= 127
+
+  prove step.area() < 1 << 127
+
+  halvings_of_power(step.area(), 127)
+}
+
+proof fn halvings_of_power(number: Int, bits: Int) {
+  require bits >= 0, number < 1 << bits
+  claim halvings(number) <= bits
+
+  if number > 0 { halvings_of_power(number / 2, bits - 1) }
+}
+
+proof fn area_is_halved(step: Ratio, whole: Int) {
+  require whole >= 1, whole * step.denominator < step.numerator <= (whole + 1) * step.denominator
+  claim halvings(step.inside(whole).area()) < halvings(step.area())
+
+  prove 2 * step.inside(whole).denominator <= step.numerator
+  prove 2 * step.inside(whole).area() <= step.area()
+
+  halvings_are_monotonic(step.inside(whole).area(), step.area() / 2)
 }
