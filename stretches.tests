@@ -40,16 +40,42 @@ test "a generous limit doesn't pull the step away from the values" {
   expect (step.distance(499) - 5 * 499).abs() <= 1
 }
 
+// Whether the value cost a pass over the stretch. It goes by the step that a user would see.
+fn OpenStretch.refits_for(edit self, value: Int) -> Bool? {
+  before = @stretch.step()
+  if not @extend(value) { return none }
+  @stretch.step() != before and @stretch.largest_correction() > 0
+}
+
 test "values that keep ruling out the step cause few passes over the stretch" {
   // After a slip, each value moves one end of the allowed range a little closer to the other.
   slip = each(-21, -39, 21, 39)
   var open = OpenStretch(0, 0, 20), passes = 0
   for k in 1..20_000 {
-    if not open.extend(1000 * k + if k >= 100 { slip } else { 0 }) { break }
-    if open.refitted_at == k { passes += 1 }
+    is_refitted = open.refits_for(1000 * k + if k >= 100 { slip } else { 0 }) else break
+    expect is_refitted == (open.refitted_at == k)
+    if is_refitted { passes += 1 }
   }
 
   // The size can double 15 times. The range starts 41 wide, and its ends are fractions that can't
   // be within 1 / 40,000^2 of each other, so it can lose a fifth 112 times.
-  expect passes <= 15 + 112
+  expect 1 <= passes <= 15 + 112
+}
+
+test "values that are chosen to rule out the step cause few passes too" {
+  side = each(-1, 1)
+  var open = grown([0, 1000, 2001], 20), passes = 0
+  for k in 3..5000 {
+    // Each is just too far from the step in use, if the stretch can take that.
+    on_step = Int((try open.stretch.step()).distance(k))
+    if open.refits_for(on_step + 21 * side) is some(is_refitted) {
+      expect is_refitted
+      passes += 1
+    } else {
+      expect open.extend(on_step)
+    }
+  }
+
+  // As above, but the size can double 13 times, and the range can lose a fifth 100 times.
+  expect 1 <= passes <= 13 + 100
 }
