@@ -3,7 +3,7 @@
 // Two Ints can be 2^64 apart, so distances and numerators are i128s. `Ratio.is_bounded` says how
 // large a step's parts can get, and their products fit too.
 
-part proofs/steps
+part proofs/steps, proofs/shrinking
 
 import cost
 
@@ -73,7 +73,12 @@ internal fn StepRange.narrowed(self, count: Size, distance: i128, limit: Int) ->
   require count >= 1, distance >= 1, limit >= 0
   proved require @is_from_values(), distance < 1 << 64
   claim never panics
-  claim if result is some(kept) { kept.is_from_values() }
+  claim if result is some(kept) {
+    kept.is_from_values()
+      and kept.is_within(self)
+      and kept.largest_denominator() <= max(@largest_denominator(), 2 * count)
+  }
+
   claim every step: Ratio {
     (result is some(kept) and kept.contains(step))
       == (@contains(step) and step.ends_near(count, distance, limit))
@@ -113,6 +118,8 @@ internal fn StepRange.middle(self) -> StepRange {
     if result.contains(step) { @contains(step) }
   }
 
+  claim result.is_central_in(self)
+
   // Adding numerators and denominators gives a mean that's weighted by the denominators, so those
   // are first brought within a factor of two. An exact mean would multiply them.
   low = @low.expanded_toward(@high.denominator)
@@ -120,6 +127,7 @@ internal fn StepRange.middle(self) -> StepRange {
   inner_low = low.leaning_toward(high)
   inner_high = high.leaning_toward(low)
   proof means_are_in_order(low.ratio(), high.ratio(), inner_low.ratio(), inner_high.ratio())
+  proof means_are_central(self, low.ratio(), high.ratio(), inner_low.ratio(), inner_high.ratio())
 
   StepRange { low: inner_low, high: inner_high }
 }
@@ -130,6 +138,9 @@ fn Step.expanded_toward(self, denominator: Int) -> Step {
   proved require @numerator * denominator <= (1 << 66) * @denominator
   claim never panics
   claim result.numerator <= 1 << 66 and result.denominator <= 1 << 57
+  claim denominator < 2 * result.denominator
+    and result.denominator <= max(denominator, @denominator)
+  claim @denominator <= result.denominator
   claim not result.ratio().is_below(@ratio()) and not @ratio().is_below(result.ratio())
 
   factor = max(1, denominator / @denominator)
@@ -259,6 +270,14 @@ internal spec fn StepRange.is_from_values(self) -> Bool {
   max(@low.numerator, @high.numerator) <= 1 << 66
     and max(@low.denominator, @high.denominator) <= 1 << 57
     and @high.numerator * @low.denominator <= (1 << 66) * @high.denominator
+}
+
+internal spec fn StepRange.is_within(self, outer: StepRange) -> Bool {
+  not @low.ratio().is_below(outer.low.ratio()) and not outer.high.ratio().is_below(@high.ratio())
+}
+
+internal spec fn StepRange.largest_denominator(self) -> Int {
+  max(@low.denominator, @high.denominator)
 }
 
 // How many times a number can be halved before it's 0, which is the work of a binary search.

@@ -164,6 +164,10 @@ internal type OpenStretch {
   exact: StepRange?,
   // The stretch's size when its corrections were last worked out again.
   refitted_at: Size,
+  // How often that has happened, and how many of those times it hadn't doubled. They're only for
+  // claims, and take no memory.
+  internal readonly refits: ProofOnly<Int> = proof_only(0),
+  early_refits: ProofOnly<Int> = proof_only(0),
 }
   claim @stretch.is_sound(@limit) and @stretch.current_step.ratio().is_in_lowest_terms()
   claim @allowed.is_from_values()
@@ -185,15 +189,24 @@ internal type OpenStretch {
     }
   }
 
+  // Each refit either follows a doubling, or uses up a fifth of the allowed steps.
+  claim 0 <= @early_refits <= @refits <= @refitted_at < @stretch.given.size
+  claim @refits <= @early_refits + halvings(@refitted_at)
+  claim @early_refits <= steps.most_shrinks(@stretch.given.size)
+  claim @allowed.is_around(@stretch.current_step, @early_refits)
+  claim @allowed.largest_denominator() <= 2 * @stretch.given.size
+  claim @exact is none or @refits == 0
+
 internal fn OpenStretch.new(first_index: Size, start: Int, limit: Int) -> OpenStretch {
   proved require limit >= 0
   claim never panics
   claim cost.steps() <= 1
   claim result.stretch.given == [start] and result.stretch.first_index == first_index
-  claim result.limit == limit
+  claim result.limit == limit and result.refits == 0
 
   var stretch = Stretch(first_index, start, steps.unit_step)
   stretch.push(start)
+  proof steps.a_new_range_is_around_its_steps(steps.all_steps, steps.unit_step)
   OpenStretch { stretch, limit, allowed: steps.all_steps, exact: steps.all_steps, refitted_at: 0 }
 }
 
@@ -213,6 +226,16 @@ internal fn OpenStretch.extend(edit self, value: Int) -> Bool {
     identical(self, old self) and no_step_fits(@stretch.given + [value], @limit)
   }
 
+  claim if @stretch.was_refitted(old @stretch) {
+    @refits == old @refits + 1
+  } else {
+    @refits == old @refits and @stretch.widenings() >= (old @stretch).widenings()
+  }
+
+  claim @refits <= 280 + 9 * halvings(@stretch.given.size) by {
+    halvings_are_monotonic(@refitted_at, @stretch.given.size)
+  }
+
   claim result or @stretch.given.size >= 2
   claim @stretch.first_index == old @stretch.first_index and @limit == old @limit
 
@@ -226,15 +249,24 @@ internal fn OpenStretch.extend(edit self, value: Int) -> Bool {
     return false
   }
 
+  proof steps.narrowing_stays_around(old @allowed, @allowed, @stretch.current_step, @early_refits)
+  proof halvings_are_monotonic(count, count + 1)
   if @exact is some(exact) { @exact = exact.narrowed(count, distance, 0) }
 
   if @exact is some(exact) {
     // All of these steps give the same values so far, so there's nothing to work out again.
     if not exact.has(@stretch.current_step) { @stretch.current_step = exact.simplest() }
+    proof steps.a_new_range_is_around_its_steps(@allowed, @stretch.current_step)
   } else if not @allowed.has(@stretch.current_step) {
-    step = next_step(@allowed, count, distance, has_doubled: count >= 2 * @refitted_at)
+    has_doubled = count >= 2 * @refitted_at
+    step = next_step(@allowed, count, distance, has_doubled)
+    proof steps.a_range_is_around_its_steps(@allowed, step, @early_refits)
+    proof steps.a_range_seldom_shrinks(@allowed, count + 1, @early_refits)
+    proof halvings_are_monotonic(@refitted_at, if has_doubled { count / 2 } else { count })
     @stretch = @stretch.with_step(step)
     @refitted_at = count
+    @refits = proof_only(@refits + 1)
+    @early_refits = proof_only(@early_refits + if has_doubled { 0 } else { 1 })
   }
 
   @stretch.push(value)
@@ -259,12 +291,18 @@ fn next_step(allowed: StepRange, count: Size, distance: i128, has_doubled: Bool)
   claim cost.steps() <= 128
   claim result.ratio().is_bounded()
   claim allowed.contains(result.ratio()) and result.ratio().is_in_lowest_terms()
+  claim has_doubled or every shrinks: Size {
+    if allowed.has_shrunk(shrinks) { allowed.is_around(result, shrinks + 1) }
+  }
 
   if has_doubled and allowed.narrowed(count, distance, 0) is some(on_target) {
     return on_target.simplest()
   }
 
-  allowed.middle().simplest()
+  middle = allowed.middle()
+  step = middle.simplest()
+  proof steps.a_central_step_gains_a_shrink(allowed, middle, step)
+  step
 }
 
 // The claims are written in terms of these definitions.
