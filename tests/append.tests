@@ -97,3 +97,7 @@ test "a long stretch whose rate drifts reads back, and each value finds its own 
   expect axis.values() == values and axis.stretches()[0].size() > 30_000
   for index, value in values { expect axis.nearest(value) == index }
 }
+
+test "a limit from outside may be 0, but not negative" {
+  expect Limit.of(0) == 0 and Limit.of(-1) is none
+}

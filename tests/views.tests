@@ -23,6 +23,10 @@ test "every nth entry starts with the first, and halfway goes to the earlier one
   expect thirds.nearest(75) == 1 and thirds.nearest(76) == 2
 }
 
+test "a stride from outside has to be at least 1" {
+  expect Stride.of(1) == 1 and Stride.of(0) is none
+}
+
 test "huge strides don't overflow" {
   axis = tens()
   expect axis.every_nth(2).every_nth(Int.max_value()).every_nth(Int.max_value()).values() == [0]

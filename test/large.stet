@@ -1,0 +1,46 @@
+// Builds axes as large as the README's, and reads them back, each within a cap on memory. A plain
+// list of ten million values would take 80 MB.
+
+import regularaxis { Axis }
+import tasks
+
+table Kind | size: Int  | limit: Int | stretches: Int | megabytes: Int {
+  steady   | 10_000_000 | 0          | 1              | 1
+  jitter   | 10_000_000 | 6          | 1              | 12
+  dropouts | 10_000_000 | 6          | 10_000         | 12
+  pairs    | 1_000_000  | 0          | 500_000        | 75
+}
+
+// Nanoseconds since 1970.
+fn timestamp(kind: Kind, index: Int) -> Int {
+  jitter = index * index % 1009 % 7
+  1_800_000_000_000_000_000 + match kind {
+    :steady => (index * 10_000_000 + 220) / 441
+    :jitter => index * 1_000_000 + jitter
+    :dropouts => (index + index / 1000) * 1_000_000 + jitter
+    :pairs => index * 1_000_000 + index % 2 * 1000
+  }
+}
+
+fn reads_back(kind: Kind) -> Bool {
+  var axis = Axis(kind.limit)
+  for index in 0..kind.size { axis.append(timestamp(kind, index)) }
+  for index in 0..kind.size by 7 {
+    value = timestamp(kind, index)
+    if axis.get(index) != value or axis.nearest(value + 1) != index { return false }
+  }
+
+  axis.stretches().size == kind.stretches
+}
+
+fn main() -> u8 {
+  for kind in Kind.all {
+    limits = tasks.Limits { memory: kind.megabytes << 20 }
+    if not tasks.isolated(limits, f: () => reads_back(kind)) {
+      Log.line("the {kind.name} axis is wrong")
+      return 1
+    }
+  }
+
+  0
+}
