@@ -127,6 +127,10 @@ internal fn StepRange.middle(self) -> StepRange {
   inner_low = low.leaning_toward(high)
   inner_high = high.leaning_toward(low)
   proof means_are_in_order(low.ratio(), high.ratio(), inner_low.ratio(), inner_high.ratio())
+
+  // The middle is above the low end, so it's at least 1 too.
+  proof order_is_transitive(low.ratio(), whole_ratio(1), @low.ratio())
+  proof order_is_transitive(whole_ratio(1), low.ratio(), inner_low.ratio())
   proof means_are_central(self, low.ratio(), high.ratio(), inner_low.ratio(), inner_high.ratio())
 
   StepRange { low: inner_low, high: inner_high }
