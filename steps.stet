@@ -165,7 +165,7 @@ internal fn StepRange.simplest(self) -> Step {
   claim cost.steps() <= 128
   claim result.ratio().is_bounded()
   claim @contains(result.ratio()) and @has_none_simpler(result.ratio())
-  claim result.ratio().is_in_lowest_terms() by { unfold result.ratio().is_in_lowest_terms() }
+  claim result.ratio().is_in_lowest_terms()
 
   proof area_is_bounded(@low.ratio())
 
@@ -195,7 +195,6 @@ internal fn StepRange.simplest(self) -> Step {
 
     prove low.numerator == whole * low.denominator + low_rest
     proof order_is_transitive(whole_ratio(whole), low.ratio(), high.ratio())
-    prove high.numerator > whole * high.denominator
 
     // Both ends have the same whole part. Taking the reciprocals of what's left swaps them.
     high_rest = Int(high.numerator - whole * high.denominator)
@@ -203,7 +202,6 @@ internal fn StepRange.simplest(self) -> Step {
     prove 1 <= whole <= included.numerator and included.numerator > whole * included.denominator
     prove terms.completed(whole_ratio(whole)).is_as_simple_as(terms.completed(included))
     longer = terms.and_then(whole)
-    proof terms_compose(terms, longer, whole, included.inside(whole))
     if low_rest == 0 {
       // The reciprocals have no upper end, so the first whole number among them will do.
       last = high.denominator.ceil_div(high_rest)

@@ -206,7 +206,6 @@ internal fn OpenStretch.new(first_index: Size, start: Int, limit: Int) -> OpenSt
 
   var stretch = Stretch(first_index, start, steps.unit_step)
   stretch.push(start)
-  proof steps.a_new_range_is_around_its_steps(steps.all_steps, steps.unit_step)
   OpenStretch { stretch, limit, allowed: steps.all_steps, exact: steps.all_steps, refitted_at: 0 }
 }
 

@@ -28,15 +28,6 @@ proof fn carried_spacings_are_the_rates(
 
   claim every i in 0..all.size { stands_for(before[i], rate_before(all, i + 1)) }
   claim every i in 0..all.size { stands_for(after[i], rate_from(all, i)) }
-
-  prove every back in 1..=all.size {
-    stands_for(after[all.size - back], rate_from(all, all.size - back))
-  }
-
-  prove every i in 0..all.size { stands_for(after[i], rate_from(all, i)) } by {
-    back = all.size - i
-    prove stands_for(after[all.size - back], rate_from(all, all.size - back))
-  }
 }
 
 proof fn the_rule_is_believable(kind: BreakKind, all: [read Stretch], i: Int, limit: Int) {
@@ -70,6 +61,4 @@ proof fn rate_is_among_intervals(values: [Int], interval: Int) {
   prove if not some_closer_than(values, interval) {
     every k in 0..values.size { values[k] - values[0] >= k * interval }
   }
-
-  unfold rate_of(values)
 }

@@ -11,6 +11,7 @@ spec fn Ratio.is_near(self, other: Ratio, shrinks: Int) -> Bool {
     <= (1 << 68) * @denominator * other.denominator
 }
 
+// It grows by a quarter with each shrink.
 spec fn scale(shrinks: Int) -> Int {
   claim result >= 4
 
@@ -43,8 +44,6 @@ internal proof fn a_new_range_is_around_its_steps(range: StepRange, step: Step) 
   require range.is_from_values(), range.contains(step.ratio())
   claim range.is_around(step, 0)
 
-  unfold range.low.ratio().is_near(range.high.ratio(), 0)
-  prove range.has_shrunk(0)
   a_range_is_around_its_steps(range, step, 0)
 }
 
@@ -54,7 +53,6 @@ internal proof fn a_range_is_around_its_steps(range: StepRange, step: Step, shri
 
   (low, high) = (range.low.ratio(), range.high.ratio())
   inner_ends_are_near(low, low, step.ratio(), high, shrinks)
-  inner_ends_are_near(low, step.ratio(), high, high, shrinks)
 }
 
 internal proof fn a_central_step_gains_a_shrink(range: StepRange, middle: StepRange, step: Step) {
@@ -64,7 +62,6 @@ internal proof fn a_central_step_gains_a_shrink(range: StepRange, middle: StepRa
   } by {
     (low, high) = (range.low.ratio(), range.high.ratio())
     inner_ends_are_near(low, low, step.ratio(), middle.high.ratio(), shrinks + 1)
-    inner_ends_are_near(middle.low.ratio(), step.ratio(), high, high, shrinks + 1)
   }
 }
 
@@ -80,7 +77,8 @@ internal proof fn narrowing_stays_around(
 
   (low, high, at) = (range.low.ratio(), range.high.ratio(), step.ratio())
   inner_ends_are_near(low, kept.low.ratio(), at, at, shrinks)
-  inner_ends_are_near(at, at, kept.high.ratio(), high, shrinks)
+
+  // A range that has lost the step lies wholly on one side of it.
   if at.is_below(kept.low.ratio()) {
     inner_ends_are_near(at, kept.low.ratio(), kept.high.ratio(), high, shrinks)
   } else if not at.is_below(kept.high.ratio()) {
@@ -93,10 +91,10 @@ internal proof fn a_range_seldom_shrinks(range: StepRange, size: Int, shrinks: I
   claim shrinks < most_shrinks(size)
 
   unfold range.low.ratio().is_near(range.high.ratio(), shrinks)
+
+  // Two different fractions are at least 1 over the product of their denominators apart.
   prove scale(shrinks) <= (1 << 68) * range.low.denominator * range.high.denominator
   prove range.low.denominator * range.high.denominator <= 4 * (size * size)
-  halvings_of_product(size, size)
-  halvings_of_power(1 << 70, 71)
   halvings_of_product(1 << 70, size * size)
   halvings_are_monotonic(scale(shrinks), (1 << 70) * (size * size))
   scale_doubles(shrinks)
@@ -108,11 +106,10 @@ proof fn scale_doubles(shrinks: Int) {
 
   if shrinks >= 4 {
     scale_doubles(shrinks - 4)
+
+    // Losing a fifth four times leaves less than half.
     prove scale(shrinks) >= 2 * scale(shrinks - 4) by { unfold scale(shrinks) 4 }
     halvings_are_monotonic(scale(shrinks - 4), scale(shrinks) / 2)
-  } else {
-    halvings_are_monotonic(4, scale(shrinks))
-    unfold halvings(4) 4
   }
 }
 
@@ -132,7 +129,6 @@ proof fn halvings_of_rounded_product(a: Int, b: Int) {
     halvings_are_monotonic(b - 1, b)
   } else {
     halvings_of_rounded_product(a / 2, b)
-    prove (a + 1) * b <= 2 * ((a / 2 + 1) * b)
     if b > 0 {
       halvings_are_monotonic(((a + 1) * b - 1) / 2, (a / 2 + 1) * b - 1)
     }
@@ -149,16 +145,13 @@ proof fn inner_ends_are_near(
   require low.is_near(high, shrinks), not inner_low.is_below(low), not high.is_below(inner_high)
   claim inner_low.is_near(inner_high, shrinks)
 
-  unfold low.is_near(high, shrinks)
-  unfold inner_low.is_near(inner_high, shrinks)
   (reach, inner_reach) = (low.reach(scale(shrinks)), inner_low.reach(scale(shrinks)))
   prove not reach.is_below(high)
   prove not inner_reach.is_below(reach)
   order_is_transitive(inner_reach, high, reach)
-  order_is_transitive(inner_reach, inner_high, high)
-  prove not inner_reach.is_below(inner_high)
 }
 
+// The greatest fraction that's near it, at this scale.
 spec fn Ratio.reach(self, by_scale: Int) -> Ratio {
   require by_scale >= 1
 
@@ -182,15 +175,11 @@ proof fn means_are_central(range: StepRange, a: Ratio, b: Ratio, near_a: Ratio, 
         and near_a.is_near(range.high.ratio(), shrinks + 1)
     }
   } by {
-    inner_ends_are_near(range.low.ratio(), a, b, range.high.ratio(), shrinks)
     cross = b.numerator * a.denominator - a.numerator * b.denominator
-    unfold a.is_near(b, shrinks)
     four_fifths(cross, a.denominator, b.denominator, scale(shrinks), scale(shrinks + 1))
     four_fifths(cross, b.denominator, a.denominator, scale(shrinks), scale(shrinks + 1))
-    prove a.is_near(near_b, shrinks + 1) by { unfold a.is_near(near_b, shrinks + 1) }
-    prove near_a.is_near(b, shrinks + 1) by { unfold near_a.is_near(b, shrinks + 1) }
-    inner_ends_are_near(a, range.low.ratio(), near_b, near_b, shrinks + 1)
-    inner_ends_are_near(near_a, near_a, range.high.ratio(), b, shrinks + 1)
+    prove a.is_near(near_b, shrinks + 1)
+    prove near_a.is_near(b, shrinks + 1)
   }
 }
 
@@ -199,5 +188,4 @@ proof fn four_fifths(cross: Int, a: Int, b: Int, before: Int, after: Int) {
   claim 2 * cross * after <= (1 << 68) * a * (2 * b + a)
 
   prove a * b <= 2 * a * a
-  prove if cross >= 0 { 4 * cross * after <= 5 * cross * before }
 }

@@ -116,15 +116,12 @@ proof fn reciprocal_is_simplest(
     rest.is_simplest(high.inside(whole), low.inside(whole), not includes_low)
   claim rest.under(whole).is_simplest(low, high, includes_low)
 
-  reciprocals_swap_order(low, rest.under(whole), whole, rest)
   reciprocals_swap_order(high, rest.under(whole), whole, rest)
   prove every other: Ratio {
     if other.is_between(low, high, includes_low) { rest.under(whole).is_as_simple_as(other) }
   } by {
     order_is_transitive(whole_ratio(whole), low, other)
-    reciprocals_swap_order(low, other, whole, other.inside(whole))
     reciprocals_swap_order(high, other, whole, other.inside(whole))
-    prove other.inside(whole).is_between(high.inside(whole), low.inside(whole), not includes_low)
     prove rest.is_as_simple_as(other.inside(whole))
   }
 }
@@ -139,15 +136,10 @@ proof fn last_term_is_simplest(high: Ratio, whole: Int, last: Int, low: Ratio) {
   high_rest = high.numerator - whole * high.denominator
   prove (last - 1) * high_rest < high.denominator <= last * high_rest
   found = whole_ratio(last).under(whole)
-  reciprocals_swap_order(low, found, whole, whole_ratio(last))
-  reciprocals_swap_order(high, found, whole, whole_ratio(last))
   prove every other: Ratio {
     if other.is_between(low, high, includes_low: false) { found.is_as_simple_as(other) }
   } by {
-    prove other.numerator > whole * other.denominator
-    reciprocals_swap_order(high, other, whole, other.inside(whole))
     prove other.denominator * high_rest >= high.denominator
-    prove other.denominator >= last
   }
 }
 
@@ -196,7 +188,6 @@ proof fn ends_stay_small(range: StepRange, low: Ratio, high: Ratio, too_far: Rat
   require not too_far.is_below(high), not range.high.ratio().is_below(high)
   claim high.numerator * low.denominator <= (1 << 66) * high.denominator
 
-  order_is_transitive(Ratio { numerator: 1 << 66, denominator: low.denominator }, high, too_far)
   order_is_transitive(
     Ratio { numerator: 1 << 66, denominator: low.denominator },
     high,
@@ -215,8 +206,6 @@ proof fn area_is_bounded(step: Ratio) {
   require step.is_bounded()
   claim halvings(step.area()) <= 127
 
-  prove step.area() < 1 << 127
-
   halvings_of_power(step.area(), 127)
 }
 
@@ -231,8 +220,8 @@ proof fn area_is_halved(step: Ratio, whole: Int) {
   require whole >= 1, whole * step.denominator < step.numerator <= (whole + 1) * step.denominator
   claim halvings(step.inside(whole).area()) < halvings(step.area())
 
+  // A remainder is at most half of the number that was divided.
   prove 2 * step.inside(whole).denominator <= step.numerator
-  prove 2 * step.inside(whole).area() <= step.area()
 
   halvings_are_monotonic(step.inside(whole).area(), step.area() / 2)
 }

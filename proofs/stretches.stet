@@ -45,7 +45,4 @@ proof fn few_positions_are_uncertain(stretch: Stretch, distance: Int, low: Int, 
 
   steps.rounded_reaches(step, low, distance - largest)
   steps.rounded_reaches(step, high - 1, distance + largest)
-  prove if low < high {
-    (high - 1 - low) * step.numerator < 2 * largest * step.denominator
-  }
 }
