@@ -21,8 +21,8 @@ pub fn Axis.breaks(self) -> List<Break> {
   claim every i, found in result { found.index == @stretches()[i + 1].first_index }
   claim every i, found in result { follows_the_rule(found.kind, @stretches(), i + 1, @limit) }
 
-  // Nobody is told that time is missing where the values are as close as they usually are, and a
-  // dropout that stands out on both sides isn't passed off as a new rate.
+  // Nobody is told that time is missing unless both sides have values that are closer together, and
+  // an interval that's longer than any on either side isn't passed off as a new rate.
   claim every i, found in result {
     is_believable(found.kind, @stretches()[i].given, @stretches()[i + 1].given, @limit)
   } by {

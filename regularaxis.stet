@@ -106,15 +106,7 @@ pub fn Axis.append(edit self, value: Int) fails NotRising {
   }
 
   // It takes constant time, unless it has to go over the last stretch's corrections again.
-  claim cost.steps()
-    <= 131
-      + if @open is some(open)
-          and old @open is some(before)
-          and open.stretch.took_a_pass(before.stretch) {
-            16 * open.stretch.given.size
-          } else {
-            0
-          }
+  claim cost.steps() <= 131 + 16 * revisited(old @open, @open)
 
   if @last is some(last) and value <= last { fail NotRising { index: @size, last, value } }
   if @size == Size.largest() { out_of_indexes(self) }
@@ -229,6 +221,13 @@ fn Axis.value(self, index: Size) -> Int {
 
 // The most that a binary search among the stretches can take, however many there are.
 const stretch_search_steps = 64
+
+// How many values an append may go over again, given the last stretch before it and after it.
+spec fn revisited(before: OpenStretch?, after: OpenStretch?) -> Int {
+  earlier = before else return 0
+  later = after else return 0
+  if later.stretch.took_a_pass(earlier.stretch) { later.stretch.given.size } else { 0 }
+}
 
 // The index that follows the first `count` of these stretches.
 spec fn end_of(run: [Stretch], count: Int) -> Int {

@@ -166,7 +166,7 @@ internal type OpenStretch {
   refitted_at: Size,
   // How often that has happened, and how many of those times it hadn't doubled. They're only for
   // claims, and take no memory.
-  internal readonly refits: ProofOnly<Int> = proof_only(0),
+  refits: ProofOnly<Int> = proof_only(0),
   early_refits: ProofOnly<Int> = proof_only(0),
 }
   claim @stretch.is_sound(@limit) and @stretch.current_step.ratio().is_in_lowest_terms()
