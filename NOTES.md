@@ -9,6 +9,10 @@
 - **What is a break that's both a gap and a new rate, or neither?** The spec gives two kinds. A
   break is a gap if time is missing there, whatever the rate does, since that's the costlier one to
   overlook. Any other break is a new rate, even a single value that came early.
+- **Should a gap have to be longer than jitter can make an interval?** It only has to exceed the
+  rates by more than the limit, and jitter can lengthen an interval by twice the limit. So with a
+  limit of 2, the 14 from 42 to 56 in 0, 8, 22, 28, 42, 56, 66, 76 is a gap, though the 14 from 8 to
+  22 is held as jitter. That stays, since the values from 56 on really are late.
 
 ## Rules that must always hold
 1. Every value reads back exactly as I appended it, whatever I append later.
@@ -31,5 +35,6 @@
   break that ends that stretch, and the gap's `from` and `to` then take it in.
 - Evenly spaced dropouts look like a slower rate, and are reported as one.
 - A target beyond either end of an axis or a view gets that end's index.
+- An axis has room for 2^56 values, the most that a `Size` can count. Appending another panics.
 - A negative limit, or an `n` below 1 for `every_nth`, is the caller's mistake and panics.
   `Limit.of` and `Stride.of` check a number from outside.

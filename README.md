@@ -59,7 +59,8 @@ them, by more than the limit. Any other break is a **new rate**.
 ## Speed and memory
 A stretch takes about 100 bytes. If it has corrections, they take 2 bits a value up to ±1, 4 bits up
 to ±7, 8 bits up to ±127 and so on. A lookup is a binary search among the stretches and then a few
-divisions. An append takes constant time, except when it changes the step of a stretch with
+divisions. If corrections are over half a step, a lookup by value also searches the few positions
+that they span. An append takes constant time, except when it changes the step of a stretch with
 corrections, or needs wider ones. That takes a pass over the stretch, and happens a logarithmic
 number of times.
 
@@ -74,23 +75,59 @@ whole program's peak, of which 8 MB is the benchmark's own. A plain list would t
 | No regularity at all, where a plain list is better | 5,000,000 | 80 ns | 1.8 µs | 2.3 µs | 770 MB |
 
 ## What's proved
-For any values and any limit, and for every call that returns:
+All of this holds for any values and any limit.
+
+**Values and lookups**
 - Every value reads back exactly as it was appended, whatever is appended later.
-- A value is refused just when it isn't above all the others, and then nothing changes.
-- The stretches cover the values in order, and no correction is larger than the limit.
-- A stretch is closed only when no fraction at all, as a step from its start, would keep its values
-  and the next one within the limit.
+- A value is refused just when it isn't above all the others, and then nothing changes. The refusal
+  names that value, the last one and the index. `Axis.of` names the first value that doesn't rise.
 - `nearest` gives the index of the nearest value, and the earlier one of a tie, on an axis or a
   view. `count_below` is exact.
 - A slice or every nth entry has just the values that it would in a plain list.
-- There's one break at the start of each stretch after the first.
+
+**Stretches**
+- The stretches cover the values in order, and no correction is larger than the limit.
+- A stretch is closed only when no fraction at all, as a step from its start, would keep its values
+  and the next one within the limit.
+- Its `size()` is exact, it has a `step()` just when it has two or more values, and its
+  `largest_correction()` is exactly how far they stray from that step.
+- Its step is in lowest terms. If some steps need no corrections, it has none, and its step is the
+  one of those with the smallest denominator.
+
+**Breaks**
+- There's one break at the start of each stretch after the first. Its kind, and its pause's two
+  ends, follow the rule above, with the rates that NOTES.md defines.
+- The stretches on its two sides bear that out, where they have three or more values. Each interval
+  in a gap is longer than some interval in each of them, by more than the limit. If the interval at
+  a break is that much longer than every interval in both, the break is a gap.
+
+**Every call returns.** None overflows, panics or runs forever. That leaves out running out of
+memory, and appending to an axis that already has 2^56 values, which panics.
+
+**Costs.** These count a loop's iterations, by Stet's model of them, and not time. The model counts
+adding to a list as one, even when the list has to move.
+- Making a view takes none. Neither a view nor a lookup allocates.
+- `get` takes at most 64, for the search among the stretches. `count_below` takes that and its
+  search within one stretch, and `nearest` adds two `get`s. That search reads no values if the
+  stretch has no corrections, and at most one if they're within half a step. It never reads more
+  than the number of bits in twice the limit.
+- `append` takes at most 131. If it changes the step of a stretch with corrections, or needs wider
+  ones, it takes up to 16 more for each value in that stretch.
+- While a stretch has corrections, its step changes at most 280 times, plus 9 for each bit in its
+  size. Between two changes, its corrections get wider at most 6 times.
+- Corrections are stored in just the bits given above, rounded up to a whole word.
+
+## What's checked as it runs
+A limit that's negative, or an `n` below 1 for `every_nth`, panics at the call.
 
 ## What's only tested
-- Whether a break is a gap or a new rate, and where its pause is.
-- That calls return, with no overflow. The arithmetic is 128 bits wide and checked as it runs, and
-  it's tested with values and limits at both ends of Int's range.
-- That evenly stepped values get their simplest step and no corrections, that a limit of 2j covers
-  jitter of j, and that steps seldom change.
-- What a stretch reports as its `size()`, `step()` and `largest_correction()`.
+- That a limit of 2j keeps values with jitter of j in one stretch, and that in such data dropouts
+  come out as gaps and changes of speed as new rates.
+- That a step with corrections stays near the true rate, and that it changes less often than the
+  proof allows, even for values that are chosen to rule it out.
+- The memory that a whole axis takes. test/large.stet builds axes of up to ten million values within
+  a cap. The times in the table above were only measured.
+- The text that a `Step` or a `NotRising` is shown as.
 
-The tests also compare stretches, lookups and views with slow, plain versions in tests/model.tests.
+The tests also compare stretches, breaks, lookups and views with slow, plain versions in
+tests/model.tests. The lemmas are in proofs/.

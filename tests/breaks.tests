@@ -29,6 +29,10 @@ test "a pause has to be longer than the limit allows" {
   expect breaks([0, 10, 20, 53, 83, 113], 2) == [gap(3, 20, 53)]
 }
 
+test "a gap is measured against the rate, and may be no longer than an interval with jitter" {
+  expect breaks([0, 8, 22, 28, 42, 56, 66, 76], 2) == [gap(5, 42, 56)]
+}
+
 test "a value that comes early isn't a gap" {
   expect breaks([0, 10, 20, 25, 35, 45]) == [new_rate(3)]
 }
