@@ -104,15 +104,15 @@ All of this holds for any values and any limit.
 **Every call returns.** None overflows, panics or runs forever. That leaves out running out of
 memory, and appending to an axis that already has 2^56 values, which panics.
 
-**Costs.** These count a loop's iterations, by Stet's model of them, and not time. The model counts
-adding to a list as one, even when the list has to move.
-- Making a view takes none. Neither a view nor a lookup allocates.
-- `get` takes at most 64, for the search among the stretches. `count_below` takes that and its
-  search within one stretch, and `nearest` adds two `get`s. That search reads no values if the
-  stretch has no corrections, and at most one if they're within half a step. It never reads more
-  than the number of bits in twice the limit.
-- `append` takes at most 131. If it changes the step of a stretch with corrections, or needs wider
-  ones, it takes up to 16 more for each value in that stretch.
+**Costs.** These count the values that a call reads from stretches, and the corrections that it
+writes. They don't cover its other work, such as the search among the stretches, or its time.
+- Making a view reads no values. Neither that nor a lookup allocates.
+- `get` reads at most one value. `nearest` reads at most two more than `count_below` may.
+- `count_below` searches one stretch. It reads no values if that has no corrections, and at most one
+  if they're within half a step. It never reads more than the number of bits in twice the limit.
+- `append` reads no values and writes one correction, unless it changes the step of a stretch with
+  corrections, or needs wider ones. Then it makes at most one read and 8 writes for each value in
+  that stretch. Choosing a step takes at most 128 terms of a continued fraction.
 - While a stretch has corrections, its step changes at most 280 times, plus 9 for each bit in its
   size. Between two changes, its corrections get wider at most 6 times.
 - Corrections are stored in just the bits given above, rounded up to a whole word.
@@ -125,8 +125,9 @@ A limit that's negative, or an `n` below 1 for `every_nth`, panics at the call.
   come out as gaps and changes of speed as new rates.
 - That a step with corrections stays near the true rate, and that it changes less often than the
   proof allows, even for values that are chosen to rule it out.
-- The memory that a whole axis takes. test/large.stet builds axes of up to ten million values within
-  a cap. The times in the table above were only measured.
+- The time and memory that a whole axis takes, and so that the search among stretches is quick.
+  test/large.stet builds and reads axes of up to ten million values, within a cap on memory and a
+  loose one on time. The figures in the table above were only measured.
 - The text that a `Step` or a `NotRising` is shown as.
 
 The tests also compare stretches, breaks, lookups and views with slow, plain versions in

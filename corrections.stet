@@ -1,7 +1,5 @@
 // A list of small signed numbers, packed into as few bits as the largest of them needs.
 
-import cost
-
 // The bits that each number takes. It's a power of two, so that no number straddles two words.
 type Width = Int where it is 0 | 2 | 4 | 8 | 16 | 32 | 64
 
@@ -37,7 +35,7 @@ internal fn Corrections.push(edit self, correction: Int) {
   proved require @size < Size.largest()
   claim never panics
   claim @widenings() >= (old self).widenings()
-  claim cost.steps() <= if @widenings() > (old self).widenings() { 2 * @size } else { 1 }
+  claim push_packed.calls.size <= if @widenings() > (old self).widenings() { @size } else { 1 }
   claim @size == old @size + 1 and @at(old @size) == correction
   claim every index in 0..old @size { @at(index) == (old self).at(index) }
   claim @largest == max(old @largest, correction.abs())
@@ -69,7 +67,7 @@ fn repacked(words: [u64], size: Size, width: Width, new_width: Width) -> List<u6
   proved require every index in 0..size { fits(packed_at(words, width, index), new_width) }
   proved require holds(words, width, size)
   claim never panics
-  claim cost.steps() <= 2 * size
+  claim push_packed.calls.size <= size
   claim holds(result, new_width, size)
   claim every index in 0..size {
     packed_at(result, new_width, index) == packed_at(words, width, index)
@@ -97,7 +95,6 @@ fn read_packed(words: [u64], width: Width, index: Size) -> Int {
 fn push_packed(edit words: List<u64>, width: Width, size: Size, number: Int) {
   proved require holds(words, width, size), fits(number, width)
   claim never panics
-  claim cost.steps() <= 1
   claim holds(words, width, size + 1) and packed_at(words, width, size) == number
   claim every index in 0..size {
     packed_at(words, width, index) == packed_at(old words, width, index)

@@ -8,7 +8,7 @@ must terminate
 
 part breaks, views, proofs/breaks
 
-import cost
+import ./corrections
 import ./steps { halvings }
 import ./stretches { OpenStretch, is_rising, no_step_fits, splits_at }
 
@@ -105,8 +105,10 @@ pub fn Axis.append(edit self, value: Int) fails NotRising {
     refusal.index == @size and refusal.last == @appended.last() and refusal.value == value
   }
 
-  // It takes constant time, unless it has to go over the last stretch's corrections again.
-  claim cost.steps() <= 131 + 16 * revisited(old @open, @open)
+  // It reads no values and writes one correction, unless it has to go over the last stretch again.
+  claim Stretch.value.calls.size <= revisited(old @open, @open)
+  claim corrections.push_packed.calls.size <= max(1, 8 * revisited(old @open, @open))
+  claim steps.Terms.and_then.calls.size <= 128
 
   if @last is some(last) and value <= last { fail NotRising { index: @size, last, value } }
   if @size == Size.largest() { out_of_indexes(self) }
@@ -127,7 +129,7 @@ pub fn Axis.append(edit self, value: Int) fails NotRising {
 pub fn Axis.get(self, index: Int) -> Int? {
   claim never panics
   claim never allocates
-  claim cost.steps() <= stretch_search_steps
+  claim Stretch.value.calls.size <= 1
   claim result == @appended.get(index)
 
   if 0 <= index < @size { @value(index) } else { none }
@@ -138,7 +140,7 @@ pub fn Axis.get(self, index: Int) -> Int? {
 pub fn Axis.nearest(self, target: Int) -> Size? {
   claim never panics
   claim never allocates
-  claim cost.steps() <= 3 * stretch_search_steps + halvings(2 * @limit)
+  claim Stretch.value.calls.size <= 2 + halvings(2 * @limit)
   claim if result is some(index) { is_nearest(@appended, target, index) } else { @size == 0 }
 
   @view().nearest(target)
@@ -148,7 +150,7 @@ pub fn Axis.nearest(self, target: Int) -> Size? {
 pub fn Axis.count_below(self, target: Int) -> Size {
   claim never panics
   claim never allocates
-  claim cost.steps() <= stretch_search_steps + halvings(2 * @limit)
+  claim Stretch.value.calls.size <= halvings(2 * @limit)
   claim splits_at(@appended, target, result)
 
   open = @open else return 0
@@ -206,7 +208,7 @@ fn out_of_indexes(axis: Axis) -> never {
 fn Axis.value(self, index: Size) -> Int {
   proved require index < @size
   claim never panics
-  claim cost.steps() <= stretch_search_steps
+  claim Stretch.value.calls.size <= 1
   claim result == @appended[index]
 
   open = @open else panic("an axis with values has an open stretch")
@@ -218,9 +220,6 @@ fn Axis.value(self, index: Size) -> Int {
 
   stretch.value(index - stretch.first_index)
 }
-
-// The most that a binary search among the stretches can take, however many there are.
-const stretch_search_steps = 64
 
 // How many values an append may go over again, given the last stretch before it and after it.
 spec fn revisited(before: OpenStretch?, after: OpenStretch?) -> Int {

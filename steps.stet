@@ -5,8 +5,6 @@
 
 part proofs/steps, proofs/shrinking
 
-import cost
-
 // The distance from one value to the next, as an exact fraction.
 pub data Step { numerator: i128, denominator: Int } where numerator >= 1 and denominator >= 1
 
@@ -162,7 +160,7 @@ fn Step.leaning_toward(self, other: Step) -> Step {
 // terms.
 internal fn StepRange.simplest(self) -> Step {
   claim never panics
-  claim cost.steps() <= 128
+  claim Terms.and_then.calls.size <= 128
   claim result.ratio().is_bounded()
   claim @contains(result.ratio()) and @has_none_simpler(result.ratio())
   claim result.ratio().is_in_lowest_terms()
@@ -176,7 +174,9 @@ internal fn StepRange.simplest(self) -> Step {
     invariant terms.lead_to(self, low.ratio(), high.ratio(), includes_low)
     invariant low.ratio().is_bounded() and high.ratio().is_bounded()
     invariant terms.completed((if includes_low { low } else { high }).ratio()) == @low.ratio()
-    invariant cost.steps() + halvings((if includes_low { low } else { high }).ratio().area()) <= 128
+    invariant Terms.and_then.calls.size
+        + halvings((if includes_low { low } else { high }).ratio().area())
+      <= 127
     decreases low.denominator + high.denominator
 
     whole = low.numerator / low.denominator

@@ -2,7 +2,6 @@
 
 part proofs/stretches
 
-import cost
 import ./corrections { Corrections }
 import ./steps { Ratio, Step, StepRange, halvings, halvings_are_monotonic }
 
@@ -53,7 +52,6 @@ pub fn Stretch.largest_correction(self) -> Int {
 internal fn Stretch.value(self, position: Size) -> Int {
   proved require position < @given.size
   claim never panics
-  claim cost.steps() == 0
   claim result == @given[position]
 
   Int(@start + @current_step.distance(position) + @corrections.get(position))
@@ -63,8 +61,8 @@ internal fn Stretch.value(self, position: Size) -> Int {
 internal fn Stretch.count_below(self, target: Int) -> Size {
   proved require is_rising(@given)
   claim never panics
-  claim cost.steps() <= halvings(@uncertain_positions())
-  claim cost.steps() <= halvings(2 * @corrections.largest)
+  claim Stretch.value.calls.size <= halvings(@uncertain_positions())
+  claim Stretch.value.calls.size <= halvings(2 * @corrections.largest)
   claim splits_at(@given, target, result)
 
   // The step places the answer to within the largest correction. That leaves nothing to search if
@@ -77,7 +75,7 @@ internal fn Stretch.count_below(self, target: Int) -> Size {
   proof halvings_are_monotonic(high - low, 2 * @corrections.largest)
   spec most = halvings(high - low)
   while low < high {
-    invariant cost.steps() + halvings(high - low) <= most
+    invariant Stretch.value.calls.size + halvings(high - low) <= most
     invariant low <= high <= @given.size
     invariant every k in 0..low { @given[k] < target }
     invariant every k in high..@given.size { @given[k] >= target }
@@ -119,7 +117,8 @@ fn Stretch.push(edit self, value: Int) {
   proved require @given.size < Size.largest(), -(1 << 63) < correction < 1 << 63
   claim never panics
   claim @widenings() >= (old self).widenings()
-  claim cost.steps() <= if @widenings() > (old self).widenings() { 2 * @given.size } else { 1 }
+  claim corrections.push_packed.calls.size
+    <= if @widenings() > (old self).widenings() { @given.size } else { 1 }
   claim @given == old @given + [value]
   claim @first_index == old @first_index
     and @start == old @start
@@ -136,7 +135,8 @@ fn Stretch.with_step(self, step: Step) -> Stretch {
   proved require step.numerator >= step.denominator, step.ratio().is_bounded()
   proved require fits(@given, step.ratio(), Int.max_value())
   claim never panics
-  claim cost.steps() <= 14 * @given.size
+  claim Stretch.value.calls.size <= @given.size
+  claim corrections.push_packed.calls.size <= 7 * @given.size
   claim result.given == @given and result.first_index == @first_index and result.start == @start
   claim result.current_step == step
   claim every limit: Int {
@@ -145,7 +145,8 @@ fn Stretch.with_step(self, step: Step) -> Stretch {
 
   var refitted = Stretch(@first_index, @start, step)
   for position in 0..@size() {
-    invariant cost.steps() <= 2 * position + 2 * refitted.widenings() * @given.size
+    invariant Stretch.value.calls.size <= position
+    invariant corrections.push_packed.calls.size <= position + refitted.widenings() * @given.size
 
     refitted.push(@value(position))
   }
@@ -200,7 +201,7 @@ internal type OpenStretch {
 internal fn OpenStretch.new(first_index: Size, start: Int, limit: Int) -> OpenStretch {
   proved require limit >= 0
   claim never panics
-  claim cost.steps() <= 1
+  claim corrections.push_packed.calls.size <= 1
   claim result.stretch.given == [start] and result.stretch.first_index == first_index
   claim result.limit == limit and result.refits == 0
 
@@ -215,8 +216,18 @@ internal fn OpenStretch.extend(edit self, value: Int) -> Bool {
   proved require value > @stretch.given[@stretch.given.size - 1]
   proved require @stretch.given.size < Size.largest()
   claim never panics
-  claim cost.steps()
-    <= if @stretch.took_a_pass(old @stretch) { 129 + 16 * @stretch.given.size } else { 129 }
+  claim steps.Terms.and_then.calls.size <= 128
+  claim Stretch.value.calls.size
+    <= if @stretch.was_refitted(old @stretch) { @stretch.given.size } else { 0 }
+  claim corrections.push_packed.calls.size
+    <= if @stretch.took_a_pass(old @stretch) {
+      8 * @stretch.given.size
+    } else if result {
+      1
+    } else {
+      0
+    }
+
   claim @refitted_at
     == if @stretch.was_refitted(old @stretch) { old @stretch.given.size } else { old @refitted_at }
   claim if result {
@@ -287,7 +298,7 @@ internal fn OpenStretch.close(take self) -> Stretch {
 fn next_step(allowed: StepRange, count: Size, distance: i128, has_doubled: Bool) -> Step {
   proved require allowed.is_from_values(), count >= 1, 1 <= distance < 1 << 64
   claim never panics
-  claim cost.steps() <= 128
+  claim steps.Terms.and_then.calls.size <= 128
   claim result.ratio().is_bounded()
   claim allowed.contains(result.ratio()) and result.ratio().is_in_lowest_terms()
   claim has_doubled or every shrinks: Size {

@@ -14,7 +14,7 @@ pub type View { axis: read Axis, first: Size, stride: Stride, pub readonly size:
 pub fn Axis.view(self) -> View {
   claim never panics
   claim never allocates
-  claim cost.steps() == 0
+  claim Stretch.value never called
   claim result.entries() == @appended
 
   View { axis: self, first: 0, stride: 1, size: @size }
@@ -25,7 +25,7 @@ pub fn Axis.view(self) -> View {
 pub fn Axis.slice(self, start: Int, end: Int) -> View? {
   claim never panics
   claim never allocates
-  claim cost.steps() == 0
+  claim Stretch.value never called
   claim is_slice(result, @appended, start, end)
 
   @view().slice(start, end)
@@ -35,7 +35,7 @@ pub fn Axis.slice(self, start: Int, end: Int) -> View? {
 pub fn Axis.every_nth(self, n: Stride) -> View {
   claim never panics
   claim never allocates
-  claim cost.steps() == 0
+  claim Stretch.value never called
   claim is_every_nth(result.entries(), @appended, n)
 
   @view().every_nth(n)
@@ -54,7 +54,7 @@ pub fn Axis.values(self) -> List<Int> {
 pub fn View.slice(self, start: Int, end: Int) -> View? {
   claim never panics
   claim never allocates
-  claim cost.steps() == 0
+  claim Stretch.value never called
   claim is_slice(result, @entries(), start, end)
 
   if not (0 <= start <= end <= @size) { return none }
@@ -64,7 +64,7 @@ pub fn View.slice(self, start: Int, end: Int) -> View? {
 pub fn View.every_nth(self, n: Stride) -> View {
   claim never panics
   claim never allocates
-  claim cost.steps() == 0
+  claim Stretch.value never called
   claim is_every_nth(result.entries(), @entries(), n)
 
   // With at most one entry left, the stride doesn't matter, and multiplying it could overflow.
@@ -75,7 +75,7 @@ pub fn View.every_nth(self, n: Stride) -> View {
 pub fn View.get(self, index: Int) -> Int? {
   claim never panics
   claim never allocates
-  claim cost.steps() <= stretch_search_steps
+  claim Stretch.value.calls.size <= 1
   claim result == @entries().get(index)
 
   if 0 <= index < @size { @value(index) } else { none }
@@ -91,7 +91,7 @@ pub fn View.values(self) -> List<Int> {
 pub fn View.nearest(self, target: Int) -> Size? {
   claim never panics
   claim never allocates
-  claim cost.steps() <= 3 * stretch_search_steps + halvings(2 * @axis.limit)
+  claim Stretch.value.calls.size <= 2 + halvings(2 * @axis.limit)
   claim if result is some(index) { is_nearest(@entries(), target, index) } else { @size == 0 }
 
   if @size == 0 { return none }
@@ -104,7 +104,7 @@ pub fn View.nearest(self, target: Int) -> Size? {
 pub fn View.count_below(self, target: Int) -> Size {
   claim never panics
   claim never allocates
-  claim cost.steps() <= stretch_search_steps + halvings(2 * @axis.limit)
+  claim Stretch.value.calls.size <= halvings(2 * @axis.limit)
   claim splits_at(@entries(), target, result)
 
   past_first = @axis.count_below(target) - @first
@@ -116,7 +116,7 @@ fn View.axis_index(self, index: Size) -> Size { @first + index * @stride }
 fn View.value(self, index: Size) -> Int {
   proved require index < @size
   claim never panics
-  claim cost.steps() <= stretch_search_steps
+  claim Stretch.value.calls.size <= 1
   claim result == @entries()[index]
 
   @axis.value(@axis_index(index))

@@ -1,5 +1,6 @@
 // Builds axes as large as the README's, and reads them back, each within a cap on memory. A plain
-// list of ten million values would take 80 MB.
+// list of ten million values would take 80 MB. Each needs a few seconds, and would run out of time
+// if an append went over its whole stretch, or a lookup over all the stretches.
 
 import regularaxis { Axis }
 import tasks
@@ -35,7 +36,7 @@ fn reads_back(kind: Kind) -> Bool {
 
 fn main() -> u8 {
   for kind in Kind.all {
-    limits = tasks.Limits { memory: kind.megabytes << 20 }
+    limits = tasks.Limits { cpu: :total(60s), memory: kind.megabytes << 20 }
     if not tasks.isolated(limits, f: () => reads_back(kind)) {
       Log.line("the {kind.name} axis is wrong")
       return 1
