@@ -183,6 +183,7 @@ internal fn StepRange.simplest(self) -> Step {
     low_rest = Int(low.numerator % low.denominator)
     proof whole_part_is_least(low.ratio(), high.ratio(), includes_low, whole)
     if includes_low and low_rest == 0 {
+      // A whole number at the low end is the simplest fraction in the range.
       prove whole_ratio(whole).is_simplest(low.ratio(), high.ratio(), includes_low)
       return terms.ending_in(whole)
     }
@@ -200,6 +201,8 @@ internal fn StepRange.simplest(self) -> Step {
     high_rest = Int(high.numerator - whole * high.denominator)
     spec included = (if includes_low { low } else { high }).ratio()
     prove 1 <= whole <= included.numerator and included.numerator > whole * included.denominator
+
+    // A convergent is no larger than the fraction that it leads to, so it can't overflow.
     prove terms.completed(whole_ratio(whole)).is_as_simple_as(terms.completed(included))
     longer = terms.and_then(whole)
     if low_rest == 0 {

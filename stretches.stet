@@ -145,7 +145,6 @@ fn Stretch.with_step(self, step: Step) -> Stretch {
 
   var refitted = Stretch(@first_index, @start, step)
   for position in 0..@size() {
-    invariant Stretch.value.calls.size <= position
     invariant corrections.push_packed.calls.size <= position + refitted.widenings() * @given.size
 
     refitted.push(@value(position))

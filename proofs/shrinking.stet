@@ -76,7 +76,6 @@ internal proof fn narrowing_stays_around(
   claim kept.contains(step.ratio()) or kept.has_shrunk(shrinks)
 
   (low, high, at) = (range.low.ratio(), range.high.ratio(), step.ratio())
-  inner_ends_are_near(low, kept.low.ratio(), at, at, shrinks)
 
   // A range that has lost the step lies wholly on one side of it.
   if at.is_below(kept.low.ratio()) {
@@ -94,7 +93,6 @@ internal proof fn a_range_seldom_shrinks(range: StepRange, size: Int, shrinks: I
 
   // Two different fractions are at least 1 over the product of their denominators apart.
   prove scale(shrinks) <= (1 << 68) * range.low.denominator * range.high.denominator
-  prove range.low.denominator * range.high.denominator <= 4 * (size * size)
   halvings_of_product(1 << 70, size * size)
   halvings_are_monotonic(scale(shrinks), (1 << 70) * (size * size))
   scale_doubles(shrinks)
@@ -108,7 +106,7 @@ proof fn scale_doubles(shrinks: Int) {
     scale_doubles(shrinks - 4)
 
     // Losing a fifth four times leaves less than half.
-    prove scale(shrinks) >= 2 * scale(shrinks - 4) by { unfold scale(shrinks) 4 }
+    prove scale(shrinks) >= 2 * scale(shrinks - 4)
     halvings_are_monotonic(scale(shrinks - 4), scale(shrinks) / 2)
   }
 }

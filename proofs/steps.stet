@@ -116,12 +116,10 @@ proof fn reciprocal_is_simplest(
     rest.is_simplest(high.inside(whole), low.inside(whole), not includes_low)
   claim rest.under(whole).is_simplest(low, high, includes_low)
 
-  reciprocals_swap_order(high, rest.under(whole), whole, rest)
   prove every other: Ratio {
     if other.is_between(low, high, includes_low) { rest.under(whole).is_as_simple_as(other) }
   } by {
     order_is_transitive(whole_ratio(whole), low, other)
-    reciprocals_swap_order(high, other, whole, other.inside(whole))
     prove rest.is_as_simple_as(other.inside(whole))
   }
 }
