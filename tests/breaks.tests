@@ -16,6 +16,11 @@ test "slowing down and speeding up are new rates" {
   expect breaks([0, 10, 20, 40, 60, 80, 85, 90, 95]) == [new_rate(3), new_rate(6)]
 }
 
+test "jitter at a change of speed isn't a gap" {
+  // The true times are 0, 100, 200, 300, 500, 700 and 900, and no value strays by more than 2.
+  expect breaks([0, 100, 200, 298, 502, 700, 898], 4) == [new_rate(4)]
+}
+
 test "a fractional rate's longer intervals aren't pauses" {
   expect breaks([0, 5, 10, 21, 31, 42, 52, 62, 73]) == [new_rate(3)]
 }
