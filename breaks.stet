@@ -29,6 +29,13 @@ pub fn Axis.breaks(self) -> List<Break> {
     the_rule_is_believable(found.kind, @stretches(), i + 1, @limit)
   }
 
+  // With the limit that `Axis.new` recommends, jitter is never taken for missing time.
+  claim every i, found in result {
+    is_beyond_jitter(found.kind, @stretches()[i].given, @stretches()[i + 1].given, @limit)
+  } by {
+    the_rule_allows_for_jitter(found.kind, @stretches(), i + 1, @limit)
+  }
+
   all = @stretches()
   spacings = List.filled_by(all.size, i => steady_spacing(all[i], is_last: i == all.size - 1))
   before = carried_forward(spacings)
@@ -160,6 +167,36 @@ spec fn all_closer_than(values: [Int], interval: Int) -> Bool {
 
 spec fn some_closer_than(values: [Int], interval: Int) -> Bool {
   any k in 1..values.size { values[k] - values[k - 1] < interval }
+}
+
+// Whether a gap is made of intervals that neither side's clock could have given without a pause.
+spec fn is_beyond_jitter(kind: BreakKind, earlier: [Int], later: [Int], limit: Int) -> Bool {
+  require earlier.size >= 1
+
+  :gap(pause) = kind else return true
+  last = earlier[earlier.size - 1]
+  (pause.from == last or is_too_long_for(later, last - pause.from, limit))
+    and (pause.to == last
+      or (is_too_long_for(earlier, pause.to - last, limit)
+        and is_too_long_for(later, pause.to - last, limit)))
+}
+
+// Whether this interval is more than one tick and its jitter, for every clock that could have given
+// these values. Fewer than three values settle nothing.
+spec fn is_too_long_for(values: [Int], interval: Int, limit: Int) -> Bool {
+  values.size < 3 or every tick: Ratio {
+    if keeps_time(values, tick, limit) { tick.numerator < (interval - limit) * tick.denominator }
+  }
+}
+
+// Whether the values could be a steady clock's ticks, each off by up to half the limit.
+spec fn keeps_time(values: [Int], tick: Ratio, limit: Int) -> Bool {
+  every j in 0..values.size {
+    every i in 0..j {
+      apart((values[j] - values[i]) * tick.denominator, (j - i) * tick.numerator)
+        <= limit * tick.denominator
+    }
+  }
 }
 
 // The slower of the rates on the two sides of the break that comes before stretch i. A side that

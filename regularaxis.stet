@@ -9,7 +9,7 @@ must terminate
 part breaks, views, proofs/breaks
 
 import ./corrections
-import ./steps { halvings }
+import ./steps { Ratio, halvings }
 import ./stretches { OpenStretch, is_rising, no_step_fits, splits_at }
 
 pub type Step = steps.Step

@@ -49,6 +49,44 @@ proof fn the_rule_is_believable(kind: BreakKind, all: [read Stretch], i: Int, li
   }
 }
 
+proof fn the_rule_allows_for_jitter(kind: BreakKind, all: [read Stretch], i: Int, limit: Int) {
+  require 1 <= i < all.size, all[i - 1].given.size >= 2, limit >= 0
+  require all[i - 1].is_sound(limit), all[i].is_sound(limit)
+  require follows_the_rule(kind, all, i, limit)
+  claim is_beyond_jitter(kind, all[i - 1].given, all[i].given, limit)
+
+  (earlier, later) = (all[i - 1].given, all[i].given)
+  inside = earlier[earlier.size - 1] - earlier[earlier.size - 2]
+  at_break = all[i].start - earlier[earlier.size - 1]
+  prove if earlier.size >= 3 { usual_spacing(all, i) >= rate_of(earlier) }
+  prove if later.size >= 3 { usual_spacing(all, i) >= rate_of(later) }
+  tick_is_near_the_rate(earlier, at_break, limit)
+  tick_is_near_the_rate(later, at_break, limit)
+  tick_is_near_the_rate(later, inside, limit)
+}
+
+// Jitter in the first and last values can hide up to the limit from the mean spacing.
+proof fn tick_is_near_the_rate(values: [Int], interval: Int, limit: Int) {
+  require limit >= 0
+  claim if interval - limit > rate_of(values) + limit { is_too_long_for(values, interval, limit) }
+
+  if values.size >= 3 {
+    count = values.size - 1
+    span = values[count] - values[0]
+    prove span + limit <= count * (rate_of(values) + limit)
+    prove every tick: Ratio {
+      if keeps_time(values, tick, limit) {
+        tick.numerator <= (rate_of(values) + limit) * tick.denominator
+      }
+    } by {
+      if keeps_time(values, tick, limit) {
+        prove count * tick.numerator <= (span + limit) * tick.denominator
+        prove count * tick.numerator <= count * (rate_of(values) + limit) * tick.denominator
+      }
+    }
+  }
+}
+
 proof fn rate_is_among_intervals(values: [Int], interval: Int) {
   require values.size >= 2
   claim if all_closer_than(values, interval) { rate_of(values) < interval }

@@ -103,7 +103,23 @@ test "with jitter, each change of speed is one new rate" (seed: Int) {
     }
   }
 
-  expect breaks(values, 45) == [40, 80, 120, 160].map(index => new_rate(index))
+  expect breaks(values, 40) == [40, 80, 120, 160].map(index => new_rate(index))
+}
+
+// Changes of speed run from too slight for one interval to show, up to several times the rate.
+test "if no sample is lost there's no gap, however the speed changes" (seed: Int) {
+  var rng = random.new(seed), values = List<Int>(), time = 0
+  jitter = rng.between(1, 1000)
+  spread = each(jitter / 10, jitter, 10 * jitter, 50_000)
+  for _ in 0..20 {
+    step = 10_000 + rng.between(0, spread)
+    for _ in 0..rng.between(12, 60) {
+      time += step
+      values.push(time + rng.between(-3 * jitter, 3 * jitter).clamp(-jitter, jitter))
+    }
+  }
+
+  expect breaks(values, 2 * jitter).filter(found => found.kind is :gap(_)) == []
 }
 
 fn ends(found: Break) -> (Int, Int)? {
