@@ -9,10 +9,9 @@
 - **What is a break that's both a gap and a new rate, or neither?** The spec gives two kinds. A
   break is a gap if time is missing there, whatever the rate does, since that's the costlier one to
   overlook. Any other break is a new rate, even a single value that came early.
-- **Should a gap have to be longer than jitter can make an interval?** It only has to exceed the
-  rates by more than the limit, and jitter can lengthen an interval by twice the limit. So with a
-  limit of 2, the 14 from 42 to 56 in 0, 8, 22, 28, 42, 56, 66, 76 is a gap, though the 14 from 8 to
-  22 is held as jitter. That stays, since the values from 56 on really are late.
+- **How long must a pause be to count as a gap?** Longer than the rates by more than twice the
+  limit, since the values at its two ends may each be off by the limit. So values that slip late by
+  less than that give a new rate, if they give a break at all.
 
 ## Rules that must always hold
 1. Every value reads back exactly as I appended it, whatever I append later.

@@ -54,7 +54,7 @@ corrections, and then it isn't listed as a break. Rounding gives a little room t
 is only 1 or 2, a dropout can pass for a fractional step even with a limit of 0.
 
 A break is a **gap** if the values there are further apart than the rates on both sides would put
-them, by more than the limit. Any other break is a **new rate**.
+them, by more than twice the limit. Any other break is a **new rate**.
 
 ## Speed and memory
 A stretch takes about 100 bytes. If it has corrections, they take 2 bits a value up to ±1, 4 bits up
@@ -98,8 +98,10 @@ All of this holds for any values and any limit.
 - There's one break at the start of each stretch after the first. Its kind, and its pause's two
   ends, follow the rule above, with the rates that NOTES.md defines.
 - The stretches on its two sides bear that out, where they have three or more values. Each interval
-  in a gap is longer than some interval in each of them, by more than the limit. If the interval at
-  a break is that much longer than every interval in both, the break is a gap.
+  in a gap is longer than some interval in each of them, by more than twice the limit. If the
+  interval at a break is that much longer than every interval in both, the break is a gap.
+- Jitter isn't taken for a gap. If such a stretch could come from a steady clock with jitter of half
+  the limit, each interval in the gap is longer than that clock could give.
 
 **Every call returns.** None overflows, panics or runs forever. That leaves out running out of
 memory, and appending to an axis that already has 2^56 values, which panics.

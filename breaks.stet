@@ -13,8 +13,8 @@ pub data Pause { from: Int, to: Int }
 // Lists the breaks in order, so break i is between stretches i and i + 1.
 //
 // A break is a gap if the values there are further apart than the rates on both sides would put
-// them, by more than the limit. Otherwise it's a new rate. The latest breaks may change their kind
-// as more values show what rate follows them.
+// them, by more than twice the limit, since each of the two may be off by the limit. Otherwise it's
+// a new rate. The latest breaks may change their kind as more values show what rate follows them.
 pub fn Axis.breaks(self) -> List<Break> {
   claim never panics
   claim result.size == max(0, @stretches().size - 1)
@@ -22,7 +22,7 @@ pub fn Axis.breaks(self) -> List<Break> {
   claim every i, found in result { follows_the_rule(found.kind, @stretches(), i + 1, @limit) }
 
   // Nobody is told that time is missing unless both sides have values that are closer together, and
-  // an interval that's longer than any on either side isn't passed off as a new rate.
+  // an interval that's well over any on either side isn't passed off as a new rate.
   claim every i, found in result {
     is_believable(found.kind, @stretches()[i].given, @stretches()[i + 1].given, @limit)
   } by {
@@ -50,7 +50,7 @@ pub fn Axis.breaks(self) -> List<Break> {
 
     // With no steady stretch anywhere, the two values before the break are all there is to go by.
     usual = larger(before[i - 1], after[i]) else mean_spacing(all[i - 1])
-    kind = break_kind(all[i - 1], all[i].start, longest_usual: usual + @limit)
+    kind = break_kind(all[i - 1], all[i].start, longest_usual: usual + 2 * i128(@limit))
     prove usual == usual_spacing(all, i)
     prove follows_the_rule(kind, all, i, @limit)
     found.push(Break { index: all[i].first_index, kind })
@@ -123,7 +123,7 @@ spec fn follows_the_rule(kind: BreakKind, all: [read Stretch], i: Int, limit: In
 
   earlier = all[i - 1].given
   (before_last, last) = (earlier[earlier.size - 2], earlier[earlier.size - 1])
-  longest = usual_spacing(all, i) + limit
+  longest = usual_spacing(all, i) + 2 * limit
   is_long_inside = earlier.size == 2 and last - before_last > longest
   is_long_at_break = all[i].start - last > longest
   match kind {
@@ -143,8 +143,8 @@ spec fn is_believable(kind: BreakKind, earlier: [Int], later: [Int], limit: Int)
   match kind {
     :new_rate => earlier.size < 3
       or later.size < 3
-      or not all_closer_than(earlier, later[0] - last - limit)
-      or not all_closer_than(later, later[0] - last - limit)
+      or not all_closer_than(earlier, later[0] - last - 2 * limit)
+      or not all_closer_than(later, later[0] - last - 2 * limit)
     :gap(pause) => pause.from < pause.to
       and (pause.from == last
         or (pause.from == earlier[earlier.size - 2]
@@ -154,11 +154,11 @@ spec fn is_believable(kind: BreakKind, earlier: [Int], later: [Int], limit: Int)
   }
 }
 
-// Whether each side has two neighbors that are closer than this, by more than the limit.
+// Whether each side has two neighbors that are closer than this, by more than twice the limit.
 spec fn stands_out(interval: Int, earlier: [Int], later: [Int], limit: Int) -> Bool {
-  interval > 1 + limit
-    and (earlier.size < 3 or some_closer_than(earlier, interval - limit))
-    and (later.size < 3 or some_closer_than(later, interval - limit))
+  interval > 1 + 2 * limit
+    and (earlier.size < 3 or some_closer_than(earlier, interval - 2 * limit))
+    and (later.size < 3 or some_closer_than(later, interval - 2 * limit))
 }
 
 spec fn all_closer_than(values: [Int], interval: Int) -> Bool {

@@ -42,10 +42,10 @@ proof fn the_rule_is_believable(kind: BreakKind, all: [read Stretch], i: Int, li
   prove usual_spacing(all, i) >= 1
   prove if earlier.size >= 3 { usual_spacing(all, i) >= rate_of(earlier) }
   prove if later.size >= 3 { usual_spacing(all, i) >= rate_of(later) }
-  rate_is_among_intervals(earlier, at_break - limit)
+  rate_is_among_intervals(earlier, at_break - 2 * limit)
   if later.size >= 3 {
-    rate_is_among_intervals(later, at_break - limit)
-    rate_is_among_intervals(later, inside - limit)
+    rate_is_among_intervals(later, at_break - 2 * limit)
+    rate_is_among_intervals(later, inside - 2 * limit)
   }
 }
 

@@ -29,13 +29,13 @@ test "a pause is a gap even if the rate changes too" {
   expect breaks([0, 10, 20, 500, 503, 506]) == [gap(3, 20, 500)]
 }
 
-test "a pause has to be longer than the limit allows" {
-  expect breaks([0, 10, 20, 52, 82, 112], 2) == [new_rate(3)]
-  expect breaks([0, 10, 20, 53, 83, 113], 2) == [gap(3, 20, 53)]
+test "a pause has to be longer than the rates by more than twice the limit" {
+  expect breaks([0, 10, 20, 54, 84, 114], 2) == [new_rate(3)]
+  expect breaks([0, 10, 20, 55, 85, 115], 2) == [gap(3, 20, 55)]
 }
 
-test "a gap is measured against the rate, and may be no longer than an interval with jitter" {
-  expect breaks([0, 8, 22, 28, 42, 56, 66, 76], 2) == [gap(5, 42, 56)]
+test "an interval that corrections could hold isn't a gap" {
+  expect breaks([0, 8, 22, 28, 42, 56, 66, 76], 2) == [new_rate(5)]
 }
 
 test "a value that comes early isn't a gap" {
@@ -57,9 +57,9 @@ test "the rate on each side is that of the nearest steady stretch, past any pair
   expect breaks([0, 100, 200, 210, 220, 230, 250, 260, 270]) == [new_rate(3), gap(6, 230, 250)]
 }
 
-test "a pause inside a pair has to be longer than the limit allows" {
-  expect breaks([0, 10, 20, 21, 32, 33, 43, 53], 1) == [new_rate(3), new_rate(5)]
-  expect breaks([0, 10, 20, 21, 33, 34, 44, 54], 1) == [new_rate(3), gap(5, 21, 33)]
+test "a pause inside a pair has to be as long as any other" {
+  expect breaks([0, 10, 20, 21, 33, 34, 44, 54], 1) == [new_rate(3), new_rate(5)]
+  expect breaks([0, 10, 20, 21, 34, 35, 45, 55], 1) == [new_rate(3), gap(5, 21, 34)]
 }
 
 test "the last break is judged by the values so far" {
@@ -138,7 +138,8 @@ fn expect_sound(values: [Int], limit: Limit) {
     expect pause.from == values[each.index - 1] or pause.from == values[each.index - 2]
     expect pause.to == values[each.index] or pause.to == values[each.index - 1]
     closest = List.filled_by(values.size - 1, i => i128(values[i + 1]) - values[i]).min()
-    expect i128(pause.to) - pause.from > (closest else panic("there are two values")) + limit
+    expect i128(pause.to) - pause.from
+      > (closest else panic("there are two values")) + 2 * i128(limit)
   }
 }
 

@@ -44,7 +44,8 @@ pub fn pauses(values: [Int], limit: Int) -> List<(Int, Int)?> {
     at = firsts[i]
     intervals: List<Int> = if runs[i - 1].size == 2 { [at - 1, at] } else { [at] }
     long = intervals.filter(end => {
-      rates_around(runs, i).all(rate => i128(values[end]) - values[end - 1] - rate > limit)
+      rates_around(runs, i)
+        .all(rate => i128(values[end]) - values[end - 1] - rate > 2 * i128(limit))
     })
 
     if long.is_empty() {
