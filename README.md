@@ -49,9 +49,11 @@ A `View` borrows the axis and copies nothing. It has `size`, `get`, `nearest`, `
 ## Choosing the limit
 If values stray by up to j each way from their true times, use a limit of 2j, since a stretch's
 first value strays too. Cutting off a timestamp's fraction counts as straying. With a smaller limit,
-jitter causes breaks. With one near a third of the step or above, a dropout may be held as
-corrections, and then it isn't listed as a break. Rounding gives a little room too, so when the step
-is only 1 or 2, a dropout can pass for a fractional step even with a limit of 0.
+jitter causes breaks.
+
+To find dropouts, the step has to be at least five times the limit, plus 2. Otherwise a dropout may
+be held as corrections or pass for a fractional step, and then it's called a new rate or isn't
+listed at all. So even with a limit of 0, a counter that goes up by 1 can skip a number unnoticed.
 
 A break is a **gap** if the values there are further apart than the rates on both sides would put
 them, by more than twice the limit. Any other break is a **new rate**.

@@ -94,6 +94,25 @@ test "with jitter, every break is a gap and every dropout is in one" (seed: Int)
   }
 }
 
+test "with jitter, a limit of a fifth of the step can hide a dropout" {
+  // The sample at 200 is lost, and no value strays by more than 10.
+  expect breaks([-10, 110, 290, 400, 500, 600, 700, 800], 20) == [new_rate(4)]
+}
+
+test "with a limit just under that, one lost sample is a gap whatever the jitter" {
+  jitter = each(0, 1, 10)
+  limit = 2 * jitter
+  step = 5 * limit + 2
+  lost = each(1..=5)
+  ticks = List.filled_by(7, k => if k < lost { k } else { k + 1 })
+
+  // Each digit of a pattern, in base 3, makes one value early, on time or late.
+  for pattern in 0..Int(3).pow(7) {
+    values = List.filled_by(7, k => ticks[k] * step + (pattern / Int(3).pow(k) % 3 - 1) * jitter)
+    expect breaks(values, limit).map(found => ends(found)) == [(values[lost - 1], values[lost])]
+  }
+}
+
 test "with jitter, each change of speed is one new rate" (seed: Int) {
   var rng = random.new(seed), values = List<Int>(), time = 0
   for step in [1000, 2000, 500, 1500, 1000] {
