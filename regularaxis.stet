@@ -150,6 +150,7 @@ pub fn Axis.nearest(self, target: Int) -> Size? {
 pub fn Axis.count_below(self, target: Int) -> Size {
   claim never panics
   claim never allocates
+  claim Stretch.count_below.calls.size <= 1
   claim Stretch.value.calls.size <= halvings(2 * @limit)
   claim splits_at(@appended, target, result)
 
