@@ -12,6 +12,14 @@
 - **How long must a pause be to count as a gap?** Longer than the rates by more than twice the
   limit, since the values at its two ends may each be off by the limit. So values that slip late by
   less than that give a new rate, if they give a break at all.
+- **Should the last two values count as a rate?** They do, so that a slowdown shows early. But if
+  there's a dropout between them, it hides itself and the dropouts just before it: 0, 10, 20, 50,
+  90, 120, 170, 200, 100000 has three new rates and no gap, until more values come. The alternative
+  is to wait for a third value, and call each slowdown a gap until then.
+- **Should a dropout that fits a stretch be listed?** It isn't, since the spec keeps that stretch
+  open. With a limit of 0, the counter 0, 1, 2, 3, 4, 6, 7, 8, 9 is one stretch with a step of 10/9.
+  The alternative is to measure corrections from the unrounded step, which would make 0, 33, 67, 100
+  need them.
 
 ## Rules that must always hold
 1. Every value reads back exactly as I appended it, whatever I append later.

@@ -20,8 +20,8 @@ fn main() {
 
   for found in axis.breaks() {
     match found.kind {
-      :gap(pause) => Console.print("nothing from {pause.from} to {pause.to}")  // 300 to 700
-      :new_rate => Console.print("a new rate at index {found.index}")          // 7
+      :gap(pause) => Console.print("a gap from {pause.from} to {pause.to}")  // 300 to 700
+      :new_rate => Console.print("a new rate at index {found.index}")        // 7
     }
   }
 }
@@ -49,14 +49,15 @@ A `View` borrows the axis and copies nothing. It has `size`, `get`, `nearest`, `
 ## Choosing the limit
 If values stray by up to j each way from their true times, use a limit of 2j, since a stretch's
 first value strays too. Cutting off a timestamp's fraction counts as straying. With a smaller limit,
-jitter causes breaks.
+jitter causes breaks. With a much larger one, corrections may grow to fill it, and take more memory.
 
 To find dropouts, the step has to be at least five times the limit, plus 2. Otherwise a dropout may
 be held as corrections or pass for a fractional step, and then it's called a new rate or isn't
 listed at all. So even with a limit of 0, a counter that goes up by 1 can skip a number unnoticed.
 
 A break is a **gap** if the values there are further apart than the rates on both sides would put
-them, by more than twice the limit. Any other break is a **new rate**.
+them, by more than twice the limit. Any other break is a **new rate**. Two dropouts in quick
+succession may be listed as one gap, with a lone value inside it.
 
 ## Speed and memory
 A stretch takes about 100 bytes. If it has corrections, they take 2 bits a value up to ±1, 4 bits up
@@ -102,8 +103,8 @@ All of this holds for any values and any limit.
 - The stretches on its two sides bear that out, where they have three or more values. Each interval
   in a gap is longer than some interval in each of them, by more than twice the limit. If the
   interval at a break is that much longer than every interval in both, the break is a gap.
-- Jitter isn't taken for a gap. If such a stretch could come from a steady clock with jitter of half
-  the limit, each interval in the gap is longer than that clock could give.
+- If such a stretch could come from a steady clock with jitter of half the limit, each interval in a
+  gap beside it is longer than that clock and its jitter could give.
 
 **Every call returns.** None overflows, panics or runs forever. That leaves out running out of
 memory, and appending to an axis that already has 2^56 values, which panics.
@@ -126,7 +127,9 @@ A limit that's negative, or an `n` below 1 for `every_nth`, panics at the call.
 
 ## What's only tested
 - That a limit of 2j keeps values with jitter of j in one stretch, and that in such data dropouts
-  come out as gaps and changes of speed as new rates.
+  come out as gaps and changes of speed as new rates. The exceptions are dropouts that look like a
+  slower rate, because they're evenly spaced, among the last few values or right beside a slower
+  stretch, and a slowdown that's too short to show its rate.
 - That a step with corrections stays near the true rate, and that it changes less often than the
   proof allows, even for values that are chosen to rule it out.
 - The time and memory that a whole axis takes, and so that the search among stretches is quick.
