@@ -60,6 +60,8 @@ proof fn the_rule_allows_for_jitter(kind: BreakKind, all: [read Stretch], i: Int
   at_break = all[i].start - earlier[earlier.size - 1]
   prove if earlier.size >= 3 { usual_spacing(all, i) >= rate_of(earlier) }
   prove if later.size >= 3 { usual_spacing(all, i) >= rate_of(later) }
+
+  // Each interval that a gap may have is compared with each side that may show a rate.
   tick_is_near_the_rate(earlier, at_break, limit)
   tick_is_near_the_rate(later, at_break, limit)
   tick_is_near_the_rate(later, inside, limit)
@@ -73,13 +75,13 @@ proof fn tick_is_near_the_rate(values: [Int], interval: Int, limit: Int) {
   if values.size >= 3 {
     count = values.size - 1
     span = values[count] - values[0]
-    prove span + limit <= count * (rate_of(values) + limit)
     prove every tick: Ratio {
       if keeps_time(values, tick, limit) {
         tick.numerator <= (rate_of(values) + limit) * tick.denominator
       }
     } by {
       if keeps_time(values, tick, limit) {
+        // All the ticks together are within the limit of the span.
         prove count * tick.numerator <= (span + limit) * tick.denominator
         prove count * tick.numerator <= count * (rate_of(values) + limit) * tick.denominator
       }
