@@ -1,25 +1,7 @@
 # Notes
 
 ## Open questions about the spec
-- **May a value repeat?** "Rising" is taken strictly, so a value that isn't above the last is
-  refused.
-- **What is a correction measured from, when the step is a fraction?** From the start plus so many
-  steps, rounded to the nearest whole number, with halves going up. So 0, 33, 67, 100 needs no
-  corrections. It follows that a slip of 1 can be taken for rounding, even with a limit of 0.
-- **What is a break that's both a gap and a new rate, or neither?** The spec gives two kinds. A
-  break is a gap if time is missing there, whatever the rate does, since that's the costlier one to
-  overlook. Any other break is a new rate, even a single value that came early.
-- **How long must a pause be to count as a gap?** Longer than the rates by more than twice the
-  limit, since the values at its two ends may each be off by the limit. So values that slip late by
-  less than that give a new rate, if they give a break at all.
-- **Should the last two values count as a rate?** They do, so that a slowdown shows early. But if
-  there's a dropout between them, it hides itself and the dropouts just before it: 0, 10, 20, 50,
-  90, 120, 170, 200, 100000 has three new rates and no gap, until more values come. The alternative
-  is to wait for a third value, and call each slowdown a gap until then.
-- **Should a dropout that fits a stretch be listed?** It isn't, since the spec keeps that stretch
-  open. With a limit of 0, the counter 0, 1, 2, 3, 4, 6, 7, 8, 9 is one stretch with a step of 10/9.
-  The alternative is to measure corrections from the unrounded step, which would make 0, 33, 67, 100
-  need them.
+None.
 
 ## Rules that must always hold
 1. Every value reads back exactly as I appended it, whatever I append later.
@@ -30,8 +12,26 @@
 5. A value that doesn't rise is refused, and changes nothing. Any other is accepted.
 6. A slice, or every nth entry, has just the values that it would have in a plain list.
 7. Every break is listed, and one that's called a gap really has a pause in it.
+8. In a grid, every value has exactly one slot, which gives back its index and value. Every other
+   slot is lost and in exactly one dropout. Slot times strictly rise.
+9. A grid depends only on the values and the period, never on the limit or where stretches end.
+10. After I append more, a new grid agrees with the old one on all its slots, dropouts and crowded
+    values.
 
 ## Other rules that a user would notice
+- "Rising" is strict, so a value can't repeat.
+- A correction is measured from the start plus so many steps, rounded to the nearest whole number,
+  with halves going up. So 0, 33, 67, 100 needs no corrections, and a slip of 1 can be taken for
+  rounding, even with a limit of 0.
+- A break is a gap if time is missing there, whatever the rate does. Any other break is a new rate,
+  even a single value that came early.
+- To count as a gap, a pause has to be longer than the rates by more than twice the limit. Values
+  that slip late by less than that give a new rate, if they give a break at all.
+- The last two values count as a rate, so that a slowdown shows early. A dropout between them hides
+  itself and the dropouts just before it from the breaks: 0, 10, 20, 50, 90, 120, 170, 200, 100000
+  has three new rates and no gap, until more values come.
+- A dropout that fits a stretch isn't a break. With a limit of 0, the counter 0, 1, 2, 3, 4, 6, 7,
+  8, 9 is one stretch with a step of 10/9.
 - A stretch's step is one of those that fit, in lowest terms. If some need no corrections, it's the
   one of those with the smallest denominator. Otherwise it may differ slightly from the true rate.
 - The last stretch's step, and the kinds of the latest breaks, may change as values are appended.
@@ -45,3 +45,21 @@
 - An axis has room for 2^56 values, the most that a `Size` can count. Appending another panics.
 - A negative limit, or an `n` below 1 for `every_nth`, is the caller's mistake and panics.
   `Limit.of` and `Stride.of` check a number from outside.
+
+### Grids
+- A grid has one slot for each sample that should have come at a given period, from the first value
+  to the last. A view's grid comes from the view's own values, and uses its indexes.
+- A period is a whole number, a fraction or a stretch's step. One below 1 is refused, and so is a
+  fraction whose denominator is 0 or negative. A grid of more than 2^63 - 1 slots is refused too.
+  Each refusal is a failure that says what's wrong.
+- The first value has slot 0. Each interval is n periods, to the nearest whole number, with halves
+  going down. If n is 2 or more, it's a dropout that loses n - 1 slots. If n is 0, the later value
+  is crowded: it still takes the next slot, and makes up for no loss.
+- A filled slot's time is its value. A dropout's lost slots divide its interval into n equal parts,
+  and each time is rounded to the nearest whole number, with halves going up.
+- The nearest slot may be a lost one. It's the earlier of a tie, and a target beyond either end gets
+  that end. With no values there are no slots, and no nearest one.
+- An index or a slot that's out of range gets none, which can be told from a lost slot.
+- A grid's memory grows only with its dropouts and crowded values, and no lookup walks through the
+  dropouts. Making one doesn't read through a stretch whose step and largest correction rule out
+  both.
