@@ -9,11 +9,14 @@ must terminate
 part breaks, views, proofs/breaks
 
 import ./corrections
+import ./periods
 import ./steps { Ratio, halvings }
 import ./stretches { OpenStretch, is_rising, no_step_fits, splits_at }
 
 pub type Step = steps.Step
 pub type Stretch = stretches.Stretch
+pub type Period = periods.Period
+pub type InvalidPeriod = periods.InvalidPeriod
 
 // The largest correction that a stretch may hold. Use `Limit.of(n)` for a number from outside.
 pub type Limit = Int where it >= 0

@@ -1,0 +1,38 @@
+// The time from one sample to the next, as the user knows it from their instrument.
+
+import ./steps { Step }
+
+// An exact fraction that's at least 1.
+pub type Period { pub readonly numerator: i128, pub readonly denominator: Int }
+  where 1 <= denominator <= numerator
+
+// A period was refused because it, or its denominator, was below 1.
+pub data InvalidPeriod { numerator: i128, denominator: Int }
+
+pub InvalidPeriod is Shown {
+  fn text(self) -> Text {
+    if @denominator < 1 { return "a period can't have a denominator of {@denominator}" }
+
+    period = if @denominator == 1 { "{@numerator}" } else { "{@numerator}/{@denominator}" }
+    "{period} can't be a period, since it's below 1"
+  }
+}
+
+// Makes a whole period, as in `Period(10)`, or a fractional one, as in `Period(100, 3)`.
+pub fn Period.new(numerator: i128, denominator: Int = 1) -> Period fails InvalidPeriod {
+  if not (1 <= denominator <= numerator) { fail InvalidPeriod { numerator, denominator } }
+  Period { numerator, denominator }
+}
+
+// Takes a step as the period. A stretch's step is never refused.
+pub fn Period.from_step(step: Step) -> Period fails InvalidPeriod {
+  Period(step.numerator, step.denominator)
+}
+
+// How many periods an interval is, to the nearest whole number. A half is rounded down.
+internal fn Period.count_in(self, interval: i128) -> i128 {
+  // This only just fits an i128, so the rounding goes by the remainder and doubles nothing.
+  scaled = interval * @denominator
+  whole = scaled / @numerator
+  if scaled - whole * @numerator > @numerator / 2 { whole + 1 } else { whole }
+}

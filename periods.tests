@@ -1,0 +1,36 @@
+test "an interval is rounded to the nearest count of periods, with halves going down" {
+  expect [1, 5, 6, 15, 16, 25, 26].map(interval => Period(10).count_in(interval))
+    == [0, 0, 1, 1, 2, 2, 3]
+  expect [16, 17, 50, 51, 100].map(interval => Period(100, 3).count_in(interval)) == [0, 1, 1, 2, 3]
+}
+
+test "the longest interval can be counted in any period" {
+  longest = (i128(1) << 64) - 1
+  expect Period(1).count_in(longest) == longest
+  expect Period(Int.max_value(), Int.max_value()).count_in(longest) == longest
+  expect Period(i128.max_value(), Int.max_value()).count_in(longest) == 1
+  expect Period(i128.max_value()).count_in(longest) == 0
+}
+
+test "a period below 1 is refused" {
+  expect Period(1, 2) fails InvalidPeriod { numerator: 1, denominator: 2 }
+  expect Period(each(0, -10)) fails InvalidPeriod { .. }
+  expect Period.from_step(Step { numerator: 2, denominator: 3 }) fails InvalidPeriod { .. }
+  expect Period.from_step(Step { numerator: 100, denominator: 3 }) == Period(100, 3)
+}
+
+test "so is a denominator below 1" {
+  expect Period(each(-10, 0, 10), each(0, -1, -20)) fails InvalidPeriod { .. }
+}
+
+test "a refusal says what's wrong" {
+  refusals = [(1, 2), (0, 1), (10, 0)].map(((numerator, denominator)) => {
+    "{InvalidPeriod { numerator, denominator }}"
+  })
+
+  expect refusals == [
+    "1/2 can't be a period, since it's below 1",
+    "0 can't be a period, since it's below 1",
+    "a period can't have a denominator of 0",
+  ]
+}
