@@ -6,9 +6,10 @@ pub module
 must only panic explicitly
 must terminate
 
-part breaks, views, proofs/breaks
+part breaks, grids, views, proofs/breaks
 
 import ./corrections
+import ./losses { Losses }
 import ./periods
 import ./steps { Ratio, halvings }
 import ./stretches { OpenStretch, is_rising, no_step_fits, splits_at }
@@ -17,6 +18,8 @@ pub type Step = steps.Step
 pub type Stretch = stretches.Stretch
 pub type Period = periods.Period
 pub type InvalidPeriod = periods.InvalidPeriod
+pub type Dropout = losses.Dropout
+pub type TooManySlots = losses.TooManySlots
 
 // The largest correction that a stretch may hold. Use `Limit.of(n)` for a number from outside.
 pub type Limit = Int where it >= 0

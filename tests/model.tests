@@ -95,6 +95,40 @@ pub fn targets(values: [Int]) -> List<Int> {
   marks.flat_map(mark => [mark - 1, mark, mark + 1].filter_map(target => Int.of(target)))
 }
 
+// A grid with every slot written out. A dropout is (index, from, to, lost).
+pub data PlainGrid {
+  times: List<Int> = [],
+  // The index of each slot's value, or none if it was lost.
+  indexes: List<Int?> = [],
+  dropouts: List<(Int, Int, Int, Int)> = [],
+  crowded: List<Int> = [],
+}
+
+pub fn grid(values: [Int], numerator: i128, denominator: Int) -> PlainGrid {
+  var plain = PlainGrid {}
+  for index, to in values {
+    if values.get(index - 1) is some(from) {
+      interval = i128(to) - from
+
+      // Count up while the interval is more than n and a half periods.
+      var n = 0
+      while 2 * interval * denominator > (2 * n + 1) * numerator { n += 1 }
+
+      if n == 0 { plain.crowded.push(index) }
+      if n >= 2 { plain.dropouts.push((index, from, to, n - 1)) }
+      for k in 1..n {
+        plain.times.push(Int((2 * (i128(from) * n + k * interval) + n).floor_div(2 * n)))
+        plain.indexes.push(none)
+      }
+    }
+
+    plain.times.push(to)
+    plain.indexes.push(index)
+  }
+
+  plain
+}
+
 pub fn rising(numbers: [Int]) -> List<Int> {
   var values = numbers.sorted()
   values.dedup()

@@ -1,0 +1,32 @@
+// Values laid on an even grid, with holes where samples were lost.
+
+part of regularaxis
+
+// One slot for each sample that should have come, from a view's first value to its last. It borrows
+// the axis, and stores only the dropouts and the crowded values.
+pub type Grid {
+  view: View,
+  losses: Losses,
+  // How many slots it has, and how many of those were lost.
+  pub readonly size: Int,
+  pub readonly lost: Int,
+}
+
+// Lays the values on a grid. Each interval is rounded to n periods, with halves going down. If n is
+// 2 or more, it's a dropout that loses n - 1 slots. If it's 0, the later value is crowded.
+pub fn Axis.grid(self, period: Period) -> Grid fails TooManySlots { @view().grid(period) }
+
+pub fn View.grid(self, period: Period) -> Grid fails TooManySlots {
+  var found = Losses(period, @size)
+  for index in 1..@size { found.add(index, @value(index - 1), @value(index)) }
+
+  size = found.slots
+  Grid { view: self, losses: found, size, lost: size - @size }
+}
+
+// The dropouts, in order.
+pub fn Grid.dropouts(self) -> [Dropout] { @losses.dropouts }
+
+// The indexes of the values that came within half a period of the one before, in order. Each still
+// has its own slot. They warn of a stray stamp or a wrong period.
+pub fn Grid.crowded(self) -> [Size] { @losses.crowded }

@@ -1,0 +1,122 @@
+import regularaxis { Axis, Grid, InvalidPeriod, Limit, Period, TooManySlots, View }
+import ./model
+
+// Each answer is the same with any limit.
+fn axis_of(values: [Int]) -> Axis { Axis.of(values, each(0, 1, 4, 1000, Int.max_value())) }
+
+fn dropouts(grid: Grid) -> List<(Int, Int, Int, Int)> {
+  grid.dropouts().map(each => (Int(each.index), each.from, each.to, each.lost))
+}
+
+test "a counter that skips a number has lost a sample, though it has no break" {
+  values = [0, 1, 2, 3, 4, 6, 7, 8, 9]
+  axis = axis_of(values)
+  grid = axis.grid(Period(1))
+  expect grid.size == 10 and grid.lost == 1 and dropouts(grid) == [(5, 4, 6, 1)]
+  expect Axis.of(values, 0).stretches().size == 1 and Axis.of(values, 0).breaks() == []
+}
+
+test "dropouts in quick succession are each counted, up to the last value" {
+  axis = axis_of([0, 10, 20, 50, 90, 120, 170, 200, 100_000])
+  grid = axis.grid(Period(10))
+  expect grid.size == 10_001 and grid.lost == 9992
+  expect grid.dropouts().map(each => each.index) == [3, 4, 5, 6, 7, 8]
+  expect grid.dropouts().map(each => each.lost) == [2, 3, 2, 4, 2, 9979]
+}
+
+test "half a period rounds down, and a crowded value makes up for no loss" {
+  axis = axis_of([0, 15, 31, 36, 42])
+  grid = axis.grid(Period(10))
+  expect grid.size == 6 and dropouts(grid) == [(2, 15, 31, 1)] and grid.crowded() == [3]
+}
+
+test "a period may be a fraction" {
+  axis = axis_of([0, 33, 66, 166, 200])
+  grid = axis.grid(Period(100, 3))
+  expect dropouts(grid) == [(3, 66, 166, 2)]
+}
+
+test "a period may be a stretch's step" {
+  axis = Axis.of([0, 33, 67, 100, 200, 233], 0)
+  grid = axis.grid(Period.from_step(try axis.stretches()[0].step()))
+  expect dropouts(grid) == [(4, 100, 200, 2)]
+}
+
+test "a view's grid comes from its own values, and uses its indexes" {
+  axis = axis_of([0, 10, 20, 40, 50, 55, 60, 70, 75])
+  faster = (try axis.slice(4, axis.size)).grid(Period(5))
+  expect faster.size == 6 and dropouts(faster) == [(3, 60, 70, 1)]
+  halved = axis.every_nth(2).grid(Period(10))
+  expect halved.size == 8 and dropouts(halved) == [(1, 0, 20, 1), (2, 20, 50, 2)]
+}
+
+test "with no values there are no slots" {
+  axis = axis_of([])
+  grid = axis.grid(Period(1))
+  expect grid.size == 0 and grid.lost == 0
+}
+
+test "a period below 1 is refused, even for an empty axis" {
+  problem = "{Axis(0).grid(Period(1, 2)).size} slots" catch InvalidPeriod(refusal) { "{refusal}" }
+  expect problem == "1/2 can't be a period, since it's below 1"
+}
+
+test "one value has one slot" {
+  axis = axis_of([7])
+  grid = axis.grid(Period(1))
+  expect grid.size == 1 and grid.lost == 0
+}
+
+test "a grid may have as many slots as an Int can count" {
+  axis = axis_of([0, Int.max_value() - 1])
+  grid = axis.grid(Period(1))
+  expect grid.size == Int.max_value()
+}
+
+test "a grid with more is refused, whether the last slot is lost or filled" {
+  most = Int.max_value()
+  expect axis_of([0, most]).grid(Period(1)) fails TooManySlots {
+    from: 0,
+    to: 0x7fff_ffff_ffff_ffff,
+  }
+
+  expect Axis.of([0, most - 1, most], 0).grid(Period(1)) fails TooManySlots { from: 0, .. }
+  expect Axis.of([-10, 0, most - 10], 0).grid(Period(1)) fails TooManySlots { from: 0, .. }
+  expect Axis.of([Int.min_value(), most], 0).grid(Period(1)) fails TooManySlots { .. }
+  expect "{TooManySlots { from: 0, to: 9 }}"
+    == "with the dropout from 0 to 9, the grid would have more than 2^63 - 1 slots"
+}
+
+test "a dropout may span all the Ints" {
+  axis = axis_of([Int.min_value(), Int.max_value()])
+  grid = axis.grid(Period(1 << 62))
+  expect grid.size == 5 and grid.lost == 3
+}
+
+fn expect_like_model(view: View, period: Period) {
+  grid = view.grid(period)
+  plain = model.grid(view.values(), period.numerator, period.denominator)
+  expect grid.size == plain.times.size and grid.lost == plain.indexes.count(index => index is none)
+  expect dropouts(grid) == plain.dropouts
+  expect grid.crowded().map(index => Int(index)) == plain.crowded
+}
+
+test "the grid of every small list agrees with a plain one" {
+  limit = each(0, 1, 5)
+  period = Period(each(3, 4, 6, 7, 12), 3)
+  for values in model.small_lists(10) { expect_like_model(Axis.of(values, limit).view(), period) }
+}
+
+test "so does a grid at the ends of Int's range" {
+  limit = each(0, 1 << 62, Int.max_value())
+  period = Period((i128(1) << each(63, 66, 100)) + 1, 3)
+  for values in model.extreme_lists() { expect_like_model(Axis.of(values, limit).view(), period) }
+}
+
+test "so does that of any view of a recording" (seed: Int, limit: u8, sevenths: u8, start: u8) {
+  axis = Axis.of(model.recording(seed, 60), limit % 50)
+  period = Period(14 + Int(sevenths), 7)
+  expect_like_model(axis.view(), period)
+  part = try axis.slice(start % 30, 60 - start % 7)
+  for n in 1..=3 { expect_like_model(part.every_nth(n), period) }
+}
