@@ -12,6 +12,12 @@ pub type Grid {
   pub readonly lost: Int,
 }
 
+// A filled slot's time is its value. A dropout's lost slots divide its interval into equal parts.
+pub data Slot { time: Int, kind: SlotKind }
+
+// A filled slot has its value's index.
+pub type SlotKind = filled(Size) | lost
+
 // Lays the values on a grid. Each interval is rounded to n periods, with halves going down. If n is
 // 2 or more, it's a dropout that loses n - 1 slots. If it's 0, the later value is crowded.
 pub fn Axis.grid(self, period: Period) -> Grid fails TooManySlots { @view().grid(period) }
@@ -30,3 +36,17 @@ pub fn Grid.dropouts(self) -> [Dropout] { @losses.dropouts }
 // The indexes of the values that came within half a period of the one before, in order. Each still
 // has its own slot. They warn of a stray stamp or a wrong period.
 pub fn Grid.crowded(self) -> [Size] { @losses.crowded }
+
+// Returns the slot of the value at an index, or none if there's no such index.
+pub fn Grid.slot_of(self, index: Int) -> Int? {
+  if 0 <= index < @view.size { @losses.slot_of(index) } else { none }
+}
+
+// Returns what's at a slot, whether it's filled or lost, or none if there's no such slot.
+pub fn Grid.get(self, slot: Int) -> Slot? {
+  if not (0 <= slot < @size) { return none }
+  match @losses.place(slot) {
+    :filled(index) => Slot { time: @view.value(index), kind: :filled(index) }
+    :lost(time) => Slot { time, kind: :lost }
+  }
+}

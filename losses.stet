@@ -21,11 +21,13 @@ internal type Losses {
   // One for each of the values, and one for each loss that's been found so far.
   internal readonly slots: Int,
   internal readonly dropouts: List<Dropout>,
+  // Item j is how many slots the first j dropouts lost, up to and including all of them.
+  totals: List<Int>,
   internal readonly crowded: List<Size>,
 }
 
 internal fn Losses.new(period: Period, value_count: Size) -> Losses {
-  Losses { period, slots: value_count, dropouts: [], crowded: [] }
+  Losses { period, slots: value_count, dropouts: [], totals: [0], crowded: [] }
 }
 
 // Accounts for the interval that ends at this index. Intervals have to come in order.
@@ -36,6 +38,32 @@ internal fn Losses.add(edit self, index: Size, from: Int, to: Int) fails TooMany
 
   if count - 1 > Int.max_value() - @slots { fail TooManySlots { from, to } }
   lost = Int(count - 1)
+  @totals.push(@totals[@dropouts.size] + lost)
   @dropouts.push(Dropout { index, from, to, lost })
   @slots += lost
+}
+
+internal fn Losses.slot_of(self, index: Size) -> Int {
+  index + @totals[@dropouts.partition_point(each => each.index <= index)]
+}
+
+// What a slot holds. A lost one comes with its time.
+internal type Place = filled(Size) | lost(Int)
+
+internal fn Losses.place(self, slot: Int) -> Place {
+  passed = @dropouts.size.partition_point(j => @dropouts[j].index + @totals[j + 1] <= slot)
+
+  // This is the slot's index, unless the next dropout has begun.
+  index = slot - @totals[passed]
+  if @dropouts.get(passed) is some(next) and index >= next.index {
+    return :lost(time_between(next.from, next.to, next.lost + 1, index - next.index + 1))
+  }
+
+  :filled(index)
+}
+
+// Divides an interval into equal parts, and returns the time after k of them. A half is rounded up.
+fn time_between(from: Int, to: Int, parts: Int, k: Int) -> Int {
+  // Doubling the product could overflow, and adding half of `parts` rounds the same way.
+  Int(from + ((i128(to) - from) * k + parts / 2) / parts)
 }

@@ -1,4 +1,4 @@
-import regularaxis { Axis, Grid, InvalidPeriod, Limit, Period, TooManySlots, View }
+import regularaxis { Axis, Grid, InvalidPeriod, Limit, Period, Slot, TooManySlots, View }
 import ./model
 
 // Each answer is the same with any limit.
@@ -8,11 +8,20 @@ fn dropouts(grid: Grid) -> List<(Int, Int, Int, Int)> {
   grid.dropouts().map(each => (Int(each.index), each.from, each.to, each.lost))
 }
 
+fn filled(time: Int, index: Size) -> Slot { Slot { time, kind: :filled(index) } }
+fn lost(time: Int) -> Slot { Slot { time, kind: :lost } }
+
+fn slots(grid: Grid) -> List<Slot> {
+  List.filled_by(grid.size, slot => grid.get(slot) else panic("slot {slot} is in range"))
+}
+
 test "a counter that skips a number has lost a sample, though it has no break" {
   values = [0, 1, 2, 3, 4, 6, 7, 8, 9]
   axis = axis_of(values)
   grid = axis.grid(Period(1))
   expect grid.size == 10 and grid.lost == 1 and dropouts(grid) == [(5, 4, 6, 1)]
+  expect grid.get(5) == lost(5) and grid.slot_of(5) == 6 and grid.get(6) == filled(6, 5)
+  expect grid.get(-1) is none and grid.get(10) is none and grid.slot_of(9) is none
   expect Axis.of(values, 0).stretches().size == 1 and Axis.of(values, 0).breaks() == []
 }
 
@@ -22,18 +31,27 @@ test "dropouts in quick succession are each counted, up to the last value" {
   expect grid.size == 10_001 and grid.lost == 9992
   expect grid.dropouts().map(each => each.index) == [3, 4, 5, 6, 7, 8]
   expect grid.dropouts().map(each => each.lost) == [2, 3, 2, 4, 2, 9979]
+  expect List.filled_by(9, index => grid.slot_of(index)) == [0, 1, 2, 5, 9, 12, 17, 20, 10_000]
 }
 
 test "half a period rounds down, and a crowded value makes up for no loss" {
   axis = axis_of([0, 15, 31, 36, 42])
   grid = axis.grid(Period(10))
   expect grid.size == 6 and dropouts(grid) == [(2, 15, 31, 1)] and grid.crowded() == [3]
+  expect slots(grid)
+    == [filled(0, 0), filled(15, 1), lost(23), filled(31, 2), filled(36, 3), filled(42, 4)]
 }
 
 test "a period may be a fraction" {
   axis = axis_of([0, 33, 66, 166, 200])
   grid = axis.grid(Period(100, 3))
   expect dropouts(grid) == [(3, 66, 166, 2)]
+  expect grid.get(3) == lost(99) and grid.get(4) == lost(133)
+}
+
+test "a lost slot's time has its half rounded up, even below 0" {
+  axis = axis_of([-25, 0])
+  expect slots(axis.grid(Period(12))) == [filled(-25, 0), lost(-12), filled(0, 1)]
 }
 
 test "a period may be a stretch's step" {
@@ -54,6 +72,7 @@ test "with no values there are no slots" {
   axis = axis_of([])
   grid = axis.grid(Period(1))
   expect grid.size == 0 and grid.lost == 0
+  expect grid.get(0) is none and grid.slot_of(0) is none
 }
 
 test "a period below 1 is refused, even for an empty axis" {
@@ -64,13 +83,14 @@ test "a period below 1 is refused, even for an empty axis" {
 test "one value has one slot" {
   axis = axis_of([7])
   grid = axis.grid(Period(1))
-  expect grid.size == 1 and grid.lost == 0
+  expect slots(grid) == [filled(7, 0)] and grid.lost == 0
 }
 
 test "a grid may have as many slots as an Int can count" {
   axis = axis_of([0, Int.max_value() - 1])
   grid = axis.grid(Period(1))
   expect grid.size == Int.max_value()
+  expect grid.get(grid.size - 2) == lost(Int.max_value() - 2) and grid.slot_of(1) == grid.size - 1
 }
 
 test "a grid with more is refused, whether the last slot is lost or filled" {
@@ -91,6 +111,13 @@ test "a dropout may span all the Ints" {
   axis = axis_of([Int.min_value(), Int.max_value()])
   grid = axis.grid(Period(1 << 62))
   expect grid.size == 5 and grid.lost == 3
+  expect slots(grid)[1..4] == [lost(-(1 << 62)), lost(0), lost((1 << 62) - 1)]
+}
+
+test "it may do so with the most slots too" {
+  axis = axis_of([Int.min_value(), Int.max_value() - 3])
+  grid = axis.grid(Period(2))
+  expect grid.size == Int.max_value() and grid.get(grid.size - 2) == lost(Int.max_value() - 5)
 }
 
 fn expect_like_model(view: View, period: Period) {
@@ -99,6 +126,16 @@ fn expect_like_model(view: View, period: Period) {
   expect grid.size == plain.times.size and grid.lost == plain.indexes.count(index => index is none)
   expect dropouts(grid) == plain.dropouts
   expect grid.crowded().map(index => Int(index)) == plain.crowded
+  for slot, time in plain.times {
+    if plain.indexes[slot] is some(index) {
+      expect grid.get(slot) == filled(time, index) and grid.slot_of(index) == slot
+    } else {
+      expect grid.get(slot) == lost(time)
+    }
+  }
+
+  expect grid.get(-1) is none and grid.get(grid.size) is none
+  expect grid.slot_of(-1) is none and grid.slot_of(view.size) is none
 }
 
 test "the grid of every small list agrees with a plain one" {
@@ -119,4 +156,17 @@ test "so does that of any view of a recording" (seed: Int, limit: u8, sevenths: 
   expect_like_model(axis.view(), period)
   part = try axis.slice(start % 30, 60 - start % 7)
   for n in 1..=3 { expect_like_model(part.every_nth(n), period) }
+}
+
+test "after more values are appended, a new grid agrees with the old one" (seed: Int, limit: u8) {
+  values = model.recording(seed, 30)
+  var axis = Axis(limit % 50)
+  for value in values {
+    before = copy axis
+    axis.append(value)
+    (earlier, later) = (before.grid(Period(20)), axis.grid(Period(20)))
+    expect slots(later).first_items(earlier.size) == slots(earlier)
+    expect later.dropouts().filter(each => each.index < before.size) == earlier.dropouts()
+    expect later.crowded().filter(index => index < before.size) == earlier.crowded()
+  }
 }
