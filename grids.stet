@@ -50,3 +50,16 @@ pub fn Grid.get(self, slot: Int) -> Slot? {
     :lost(time) => Slot { time, kind: :lost }
   }
 }
+
+// Returns the slot whose time is nearest the target, lost or not, or the earlier of two that are
+// equally near. A target beyond either end gets that end. Returns none only if there are no slots.
+pub fn Grid.nearest(self, target: Int) -> Int? {
+  if @size == 0 { return none }
+  above = @view.count_below(target)
+  if above == 0 { return 0 }
+  if above == @view.size { return @size - 1 }
+
+  first = @losses.slot_of(above - 1)
+  parts = @losses.slot_of(above) - first
+  first + losses.nearest_between(@view.value(above - 1), @view.value(above), parts, target)
+}

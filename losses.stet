@@ -67,3 +67,12 @@ fn time_between(from: Int, to: Int, parts: Int, k: Int) -> Int {
   // Doubling the product could overflow, and adding half of `parts` rounds the same way.
   Int(from + ((i128(to) - from) * k + parts / 2) / parts)
 }
+
+// Which of the times that divide an interval is nearest a target in it, the earlier of a tie.
+internal fn nearest_between(from: Int, to: Int, parts: Int, target: Int) -> Int {
+  // This is the last one that's before the target until it's rounded, so it's this one or the next.
+  k = Int(((i128(target) - from) * parts - 1) / (i128(to) - from))
+  behind = i128(target) - time_between(from, to, parts, k)
+  ahead = i128(time_between(from, to, parts, k + 1)) - target
+  if behind <= ahead { k } else { k + 1 }
+}

@@ -42,6 +42,12 @@ test "half a period rounds down, and a crowded value makes up for no loss" {
     == [filled(0, 0), filled(15, 1), lost(23), filled(31, 2), filled(36, 3), filled(42, 4)]
 }
 
+test "the nearest slot may be a lost one, and is the earlier of a tie" {
+  axis = axis_of([0, 15, 31, 36, 42])
+  grid = axis.grid(Period(10))
+  expect [19, 20, -100, 100].map(target => grid.nearest(target)) == [1, 2, 0, 5]
+}
+
 test "a period may be a fraction" {
   axis = axis_of([0, 33, 66, 166, 200])
   grid = axis.grid(Period(100, 3))
@@ -72,7 +78,7 @@ test "with no values there are no slots" {
   axis = axis_of([])
   grid = axis.grid(Period(1))
   expect grid.size == 0 and grid.lost == 0
-  expect grid.get(0) is none and grid.slot_of(0) is none
+  expect grid.get(0) is none and grid.slot_of(0) is none and grid.nearest(0) is none
 }
 
 test "a period below 1 is refused, even for an empty axis" {
@@ -80,10 +86,11 @@ test "a period below 1 is refused, even for an empty axis" {
   expect problem == "1/2 can't be a period, since it's below 1"
 }
 
-test "one value has one slot" {
+test "one value has one slot, which is nearest to any target" {
   axis = axis_of([7])
   grid = axis.grid(Period(1))
   expect slots(grid) == [filled(7, 0)] and grid.lost == 0
+  expect grid.nearest(each(Int.min_value(), 7, 8, Int.max_value())) == 0
 }
 
 test "a grid may have as many slots as an Int can count" {
@@ -91,6 +98,8 @@ test "a grid may have as many slots as an Int can count" {
   grid = axis.grid(Period(1))
   expect grid.size == Int.max_value()
   expect grid.get(grid.size - 2) == lost(Int.max_value() - 2) and grid.slot_of(1) == grid.size - 1
+  far = Int(10).pow(15)
+  expect grid.nearest(far) == far and grid.get(far) == lost(far)
 }
 
 test "a grid with more is refused, whether the last slot is lost or filled" {
@@ -118,6 +127,7 @@ test "it may do so with the most slots too" {
   axis = axis_of([Int.min_value(), Int.max_value() - 3])
   grid = axis.grid(Period(2))
   expect grid.size == Int.max_value() and grid.get(grid.size - 2) == lost(Int.max_value() - 5)
+  expect grid.nearest(Int.max_value() - 4) == grid.size - 2
 }
 
 fn expect_like_model(view: View, period: Period) {
@@ -136,6 +146,9 @@ fn expect_like_model(view: View, period: Period) {
 
   expect grid.get(-1) is none and grid.get(grid.size) is none
   expect grid.slot_of(-1) is none and grid.slot_of(view.size) is none
+  for target in model.targets(plain.times) {
+    expect grid.nearest(target) == model.nearest(plain.times, target)
+  }
 }
 
 test "the grid of every small list agrees with a plain one" {
