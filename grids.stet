@@ -23,11 +23,30 @@ pub type SlotKind = filled(Size) | lost
 pub fn Axis.grid(self, period: Period) -> Grid fails TooManySlots { @view().grid(period) }
 
 pub fn View.grid(self, period: Period) -> Grid fails TooManySlots {
-  var found = Losses(period, @size)
-  for index in 1..@size { found.add(index, @value(index - 1), @value(index)) }
+  var found = Losses(period, @size), index = 0
+  while index < @size - 1 {
+    (start, end) = @part_to_read(index, period)
+    var from = @value(start)
+    for next in start + 1..min(end + 1, @size) {
+      to = @value(next)
+      found.add(next, from, to)
+      from = to
+    }
+
+    index = end
+  }
 
   size = found.slots
   Grid { view: self, losses: found, size, lost: size - @size }
+}
+
+// The entries that have to be read, out of those from this index to the end of its stretch. If
+// that can have no dropout and no crowded value, it's just the last, for the interval after it.
+fn View.part_to_read(self, index: Size, period: Period) -> (Size, Size) {
+  stretch = @axis.stretch_at(@axis_index(index))
+  end = @count_before(stretch.first_index + stretch.size())
+  (shortest, longest) = stretch.interval_bounds(@stride)
+  (if period.is_one_throughout(shortest, longest) { end - 1 } else { index }, end)
 }
 
 // The dropouts, in order.

@@ -36,3 +36,9 @@ internal fn Period.count_in(self, interval: i128) -> i128 {
   whole = scaled / @numerator
   if scaled - whole * @numerator > @numerator / 2 { whole + 1 } else { whole }
 }
+
+// Whether every interval from the shortest to the longest counts as one period.
+internal fn Period.is_one_throughout(self, shortest: i128, longest: i128) -> Bool {
+  // Only intervals that two Ints could have can be counted.
+  1 <= shortest <= longest < 1 << 64 and @count_in(shortest) == 1 and @count_in(longest) == 1
+}

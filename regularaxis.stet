@@ -218,14 +218,19 @@ fn Axis.value(self, index: Size) -> Int {
   claim Stretch.value.calls.size <= 1
   claim result == @appended[index]
 
+  stretch = @stretch_at(index)
+  stretch.value(index - stretch.first_index)
+}
+
+inline fn Axis.stretch_at(self, index: Size) -> read Stretch {
+  proved require index < @size
+
   open = @open else panic("an axis with values has an open stretch")
-  stretch = if index >= open.stretch.first_index {
+  if index >= open.stretch.first_index {
     open.stretch
   } else {
     @closed[@closed.partition_point(each => each.first_index <= index) - 1]
   }
-
-  stretch.value(index - stretch.first_index)
 }
 
 // How many values an append may go over again, given the last stretch before it and after it.

@@ -57,6 +57,14 @@ internal fn Stretch.value(self, position: Size) -> Int {
   Int(@start + @current_step.distance(position) + @corrections.get(position))
 }
 
+// The shortest and the longest interval that its step and largest correction allow, between values
+// that are `count` positions apart.
+internal fn Stretch.interval_bounds(self, count: Size) -> (i128, i128) {
+  (numerator, denominator) = (@current_step.numerator * count, @current_step.denominator)
+  slack = 2 * i128(@corrections.largest)
+  (numerator / denominator - slack, (numerator + denominator - 1) / denominator + slack)
+}
+
 // How many of its values are below the target.
 internal fn Stretch.count_below(self, target: Int) -> Size {
   proved require is_rising(@given)

@@ -107,7 +107,12 @@ pub fn View.count_below(self, target: Int) -> Size {
   claim Stretch.value.calls.size <= halvings(2 * @axis.limit)
   claim splits_at(@entries(), target, result)
 
-  past_first = @axis.count_below(target) - @first
+  @count_before(@axis.count_below(target))
+}
+
+// How many of its entries come before this index of the axis.
+fn View.count_before(self, axis_index: Size) -> Size {
+  past_first = axis_index - @first
   if past_first <= 0 { 0 } else { min(past_first.ceil_div(@stride), @size) }
 }
 

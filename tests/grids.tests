@@ -1,3 +1,4 @@
+import random
 import regularaxis { Axis, Grid, InvalidPeriod, Limit, Period, Slot, TooManySlots, View }
 import ./model
 
@@ -8,6 +9,7 @@ fn dropouts(grid: Grid) -> List<(Int, Int, Int, Int)> {
   grid.dropouts().map(each => (Int(each.index), each.from, each.to, each.lost))
 }
 
+fn crowded(grid: Grid) -> List<Int> { grid.crowded().map(index => Int(index)) }
 fn filled(time: Int, index: Size) -> Slot { Slot { time, kind: :filled(index) } }
 fn lost(time: Int) -> Slot { Slot { time, kind: :lost } }
 
@@ -134,8 +136,7 @@ fn expect_like_model(view: View, period: Period) {
   grid = view.grid(period)
   plain = model.grid(view.values(), period.numerator, period.denominator)
   expect grid.size == plain.times.size and grid.lost == plain.indexes.count(index => index is none)
-  expect dropouts(grid) == plain.dropouts
-  expect grid.crowded().map(index => Int(index)) == plain.crowded
+  expect dropouts(grid) == plain.dropouts and crowded(grid) == plain.crowded
   for slot, time in plain.times {
     if plain.indexes[slot] is some(index) {
       expect grid.get(slot) == filled(time, index) and grid.slot_of(index) == slot
@@ -169,6 +170,23 @@ test "so does that of any view of a recording" (seed: Int, limit: u8, sevenths: 
   expect_like_model(axis.view(), period)
   part = try axis.slice(start % 30, 60 - start % 7)
   for n in 1..=3 { expect_like_model(part.every_nth(n), period) }
+}
+
+// The periods run past both points where a stretch stops being passed over, at two thirds of its
+// longest interval and twice its shortest.
+test "passing over a stretch hides nothing, however near the period is to showing it" (seed: Int) {
+  var rng = random.new(seed)
+  (sevenths, jitter) = (rng.between(42, 100), rng.below(3))
+  values = List.filled_by(12, k => k * sevenths / 7 + rng.between(-jitter, jitter))
+  axis = Axis.of(values, 2 * jitter + 1)
+  for n in 1..=2 {
+    view = axis.every_nth(n)
+    for thirds in 3..100 * n {
+      grid = view.grid(Period(thirds, 3))
+      plain = model.grid(view.values(), thirds, 3)
+      expect dropouts(grid) == plain.dropouts and crowded(grid) == plain.crowded
+    }
+  }
 }
 
 test "after more values are appended, a new grid agrees with the old one" (seed: Int, limit: u8) {
