@@ -11,6 +11,9 @@ pub type Grid {
   pub readonly size: Int,
   pub readonly lost: Int,
 }
+  claim @losses.values == @view.entries() and @losses.is_complete()
+  claim @size == @losses.slots and @size == slot_count(@values(), @period())
+  claim @lost == @size - @view.size
 
 // A filled slot's time is its value. A dropout's lost slots divide its interval into equal parts.
 pub data Slot { time: Int, kind: SlotKind }
@@ -20,14 +23,32 @@ pub type SlotKind = filled(Size) | lost
 
 // Lays the values on a grid. Each interval is rounded to n periods, with halves going down. If n is
 // 2 or more, it's a dropout that loses n - 1 slots. If it's 0, the later value is crowded.
-pub fn Axis.grid(self, period: Period) -> Grid fails TooManySlots { @view().grid(period) }
+pub fn Axis.grid(self, period: Period) -> Grid fails TooManySlots {
+  claim never panics
+  claim succeeds == (slot_count(@appended, period) < 1 << 63)
+  claim if succeeds { result.values() == @appended and result.period() == period }
+
+  @view().grid(period)
+}
 
 pub fn View.grid(self, period: Period) -> Grid fails TooManySlots {
-  var found = Losses(period, @size), index = 0
+  claim never panics
+  claim succeeds == (slot_count(@entries(), period) < 1 << 63)
+  claim if succeeds { result.values() == @entries() and result.period() == period }
+
+  var found = Losses(period, @size, proof_only(@entries())), index = 0
   while index < @size - 1 {
+    invariant found.values == @entries() and found.period == period
+    invariant 0 <= index <= @size and found.covers(min(index, max(0, @size - 1)))
+    decreases @size - index
+
     (start, end) = @part_to_read(index, period)
+    proof losses.single_periods_change_nothing(found, index, start)
     var from = @value(start)
     for next in start + 1..min(end + 1, @size) {
+      invariant found.values == @entries() and found.period == period
+      invariant found.covers(next - 1) and from == @entries()[next - 1]
+
       to = @value(next)
       found.add(next, from, to)
       from = to
@@ -43,6 +64,12 @@ pub fn View.grid(self, period: Period) -> Grid fails TooManySlots {
 // The entries that have to be read, out of those from this index to the end of its stretch. If
 // that can have no dropout and no crowded value, it's just the last, for the interval after it.
 fn View.part_to_read(self, index: Size, period: Period) -> (Size, Size) {
+  proved require index < @size - 1
+  claim never panics
+  claim Stretch.value never called
+  claim index <= result.0 < result.1 <= @size
+  claim every i in index + 1..=result.0 { losses.periods_at(@entries(), period, i) == 1 }
+
   stretch = @axis.stretch_at(@axis_index(index))
   end = @count_before(stretch.first_index + stretch.size())
   (shortest, longest) = stretch.interval_bounds(@stride)
@@ -50,11 +77,24 @@ fn View.part_to_read(self, index: Size, period: Period) -> (Size, Size) {
 }
 
 // The dropouts, in order.
-pub fn Grid.dropouts(self) -> [Dropout] { @losses.dropouts }
+pub fn Grid.dropouts(self) -> [Dropout] {
+  claim never panics
+  claim result.map(each => Int(each.index))
+    == losses.dropout_indexes(@values(), @period(), @view.size - 1)
+  claim every dropout in result { dropout.is_among(@values(), @period()) }
+
+  @losses.dropouts
+}
 
 // The indexes of the values that came within half a period of the one before, in order. Each still
 // has its own slot. They warn of a stray stamp or a wrong period.
-pub fn Grid.crowded(self) -> [Size] { @losses.crowded }
+pub fn Grid.crowded(self) -> [Size] {
+  claim never panics
+  claim result.map(index => Int(index))
+    == losses.crowded_indexes(@values(), @period(), @view.size - 1)
+
+  @losses.crowded
+}
 
 // Returns the slot of the value at an index, or none if there's no such index.
 pub fn Grid.slot_of(self, index: Int) -> Int? {
@@ -82,3 +122,8 @@ pub fn Grid.nearest(self, target: Int) -> Int? {
   parts = @losses.slot_of(above) - first
   first + losses.nearest_between(@view.value(above - 1), @view.value(above), parts, target)
 }
+
+// What a grid was made from.
+
+spec fn Grid.values(self) -> [Int] { @losses.values }
+spec fn Grid.period(self) -> Period { @losses.period }

@@ -1,6 +1,9 @@
 // The places where values don't follow each other by one period.
 
+part proofs/losses
+
 import ./periods { Period }
+import ./stretches { is_rising }
 
 // Samples were lost between the values `from` and `to`. `index` is that of `to`.
 pub data Dropout { index: Size, from: Int, to: Int, lost: Int }
@@ -17,21 +20,55 @@ pub TooManySlots is Shown {
 
 // What the intervals between some values come to. One of a single period leaves no trace here.
 internal type Losses {
-  period: Period,
+  internal readonly period: Period,
   // One for each of the values, and one for each loss that's been found so far.
   internal readonly slots: Int,
   internal readonly dropouts: List<Dropout>,
   // Item j is how many slots the first j dropouts lost, up to and including all of them.
   totals: List<Int>,
   internal readonly crowded: List<Size>,
+  // All the values, including any that haven't been reached. It's only for claims.
+  internal readonly values: ProofOnly<List<Int>>,
 }
+  claim is_rising(@values) and @values.size <= Size.largest()
+  claim @totals.size == @dropouts.size + 1 and @totals[0] == 0
+  claim @slots == @values.size + @totals[@dropouts.size]
+  claim every total in @totals { 0 <= total <= @totals[@dropouts.size] }
+  claim every j, dropout in @dropouts {
+    dropout.is_among(@values, @period)
+      and @totals[j + 1] == @totals[j] + dropout.lost
+      and slot_at(@values, @period, dropout.index) == dropout.index + @totals[j + 1]
+  }
 
-internal fn Losses.new(period: Period, value_count: Size) -> Losses {
-  Losses { period, slots: value_count, dropouts: [], totals: [0], crowded: [] }
+  claim every j in 0..@dropouts.size {
+    every i in 0..j { @dropouts[i].index < @dropouts[j].index }
+  }
+
+internal fn Losses.new(
+  period: Period,
+  value_count: Size,
+  take values: ProofOnly<List<Int>>,
+) -> Losses {
+  proved require values.size == value_count, is_rising(values)
+  claim never panics
+  claim result.period == period and result.values == values and result.covers(0)
+
+  Losses { period, slots: value_count, dropouts: [], totals: [0], crowded: [], values }
 }
 
 // Accounts for the interval that ends at this index. Intervals have to come in order.
 internal fn Losses.add(edit self, index: Size, from: Int, to: Int) fails TooManySlots {
+  proved require 1 <= index < @values.size, from == @values[index - 1], to == @values[index]
+  proved require @covers(index - 1)
+  claim never panics
+  claim @period == old @period and @values == old @values
+  claim if succeeds { @covers(index) } else { slot_count(@values, @period) >= 1 << 63 }
+  claim if fails TooManySlots(refusal) {
+    refusal.from == from and refusal.to == to and periods_at(@values, @period, index) >= 2
+  }
+
+  proof slots_rise(@values, @period, index, @values.size - 1)
+  proof one_more_index(@values, @period, index)
   count = @period.count_in(i128(to) - from)
   if count == 0 { @crowded.push(index) }
   if count <= 1 { return }
@@ -76,3 +113,53 @@ internal fn nearest_between(from: Int, to: Int, parts: Int, target: Int) -> Int 
   ahead = i128(time_between(from, to, parts, k + 1)) - target
   if behind <= ahead { k } else { k + 1 }
 }
+
+// The claims are written in terms of these definitions.
+
+// How many periods the interval that ends at this index is. Where there's no interval, it's 1.
+internal spec fn periods_at(values: [Int], period: Period, index: Int) -> Int {
+  if 0 < index < values.size { period.rounded(values[index] - values[index - 1]) } else { 1 }
+}
+
+// The slot of the value at this index.
+internal spec fn slot_at(values: [Int], period: Period, index: Int) -> Int {
+  claim result >= index
+
+  if index <= 0 { return 0 }
+  slot_at(values, period, index - 1) + max(1, periods_at(values, period, index))
+}
+
+internal spec fn slot_count(values: [Int], period: Period) -> Int {
+  if values.size == 0 { 0 } else { slot_at(values, period, values.size - 1) + 1 }
+}
+
+// The indexes, up to and including `last`, that come after a dropout.
+internal spec fn dropout_indexes(values: [Int], period: Period, last: Int) -> [Int] {
+  opaque
+
+  range_list(0, max(0, last) + 1).filter(index => periods_at(values, period, index) >= 2)
+}
+
+internal spec fn crowded_indexes(values: [Int], period: Period, last: Int) -> [Int] {
+  opaque
+
+  range_list(0, max(0, last) + 1).filter(index => periods_at(values, period, index) == 0)
+}
+
+internal spec fn Dropout.is_among(self, values: [Int], period: Period) -> Bool {
+  1 <= @index < values.size
+    and @from == values[@index - 1]
+    and @to == values[@index]
+    and @lost == periods_at(values, period, @index) - 1
+    and @lost >= 1
+}
+
+// Whether it accounts for just the intervals up to this index.
+internal spec fn Losses.covers(self, last: Int) -> Bool {
+  slot_at(@values, @period, last) == last + @totals[@dropouts.size]
+    and (every dropout in @dropouts { dropout.index <= last })
+    and @dropouts.map(dropout => Int(dropout.index)) == dropout_indexes(@values, @period, last)
+    and @crowded.map(index => Int(index)) == crowded_indexes(@values, @period, last)
+}
+
+internal spec fn Losses.is_complete(self) -> Bool { @covers(max(0, @values.size - 1)) }

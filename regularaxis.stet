@@ -9,7 +9,7 @@ must terminate
 part breaks, grids, views, proofs/breaks
 
 import ./corrections
-import ./losses { Losses }
+import ./losses { Losses, slot_at, slot_count }
 import ./periods
 import ./steps { Ratio, halvings }
 import ./stretches { OpenStretch, is_rising, no_step_fits, splits_at }
@@ -224,6 +224,8 @@ fn Axis.value(self, index: Size) -> Int {
 
 inline fn Axis.stretch_at(self, index: Size) -> read Stretch {
   proved require index < @size
+  claim never panics
+  claim result.first_index <= index < result.end() and result.is_part_of(@appended)
 
   open = @open else panic("an axis with values has an open stretch")
   if index >= open.stretch.first_index {

@@ -60,9 +60,19 @@ internal fn Stretch.value(self, position: Size) -> Int {
 // The shortest and the longest interval that its step and largest correction allow, between values
 // that are `count` positions apart.
 internal fn Stretch.interval_bounds(self, count: Size) -> (i128, i128) {
+  claim never panics
+  claim every k in count..@given.size { result.0 <= @given[k] - @given[k - count] <= result.1 }
+
   (numerator, denominator) = (@current_step.numerator * count, @current_step.denominator)
+  (least, most) = (numerator / denominator, (numerator + denominator - 1) / denominator)
   slack = 2 * i128(@corrections.largest)
-  (numerator / denominator - slack, (numerator + denominator - 1) / denominator + slack)
+  prove every k in count..@given.size {
+    least - slack <= @given[k] - @given[k - count] <= most + slack
+  } by {
+    steps.rounding_moves_by_under_one(@current_step.ratio(), k, count, least, most)
+  }
+
+  (least - slack, most + slack)
 }
 
 // How many of its values are below the target.

@@ -146,6 +146,24 @@ internal proof fn rounded_reaches(step: Ratio, count: Int, distance: Int) {
     == (2 * step.numerator * count >= (2 * distance - 1) * step.denominator)
 }
 
+// Rounding its two ends changes the length of some steps by less than 1.
+internal proof fn rounding_moves_by_under_one(
+  step: Ratio,
+  end: Int,
+  count: Int,
+  least: Int,
+  most: Int,
+) {
+  require least * step.denominator <= step.numerator * count <= most * step.denominator
+  claim least <= step.rounded(end) - step.rounded(end - count) <= most
+
+  spec start = step.rounded(end - count)
+  rounded_reaches(step, end - count, start)
+  rounded_reaches(step, end - count, start + 1)
+  rounded_reaches(step, end, start + least)
+  rounded_reaches(step, end, start + most + 1)
+}
+
 proof fn order_is_transitive(a: Ratio, b: Ratio, c: Ratio) {
   claim if a.is_below(b) and not c.is_below(b) { a.is_below(c) }
   claim if not b.is_below(a) and b.is_below(c) { a.is_below(c) }
