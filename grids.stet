@@ -98,14 +98,36 @@ pub fn Grid.crowded(self) -> [Size] {
 
 // Returns the slot of the value at an index, or none if there's no such index.
 pub fn Grid.slot_of(self, index: Int) -> Int? {
+  claim never panics
+  claim never allocates
+  claim Stretch.value never called
+  claim (result is not none) == (0 <= index < @values().size)
+  claim if result is some(slot) { slot == slot_at(@values(), @period(), index) }
+
   if 0 <= index < @view.size { @losses.slot_of(index) } else { none }
 }
 
 // Returns what's at a slot, whether it's filled or lost, or none if there's no such slot.
 pub fn Grid.get(self, slot: Int) -> Slot? {
+  claim never panics
+  claim never allocates
+  claim Stretch.value.calls.size <= 1
+  claim (result is not none) == (0 <= slot < @size)
+  claim if result is some(found) {
+    found.time == @time(slot) and match found.kind {
+      :filled(index) => index < @values().size
+        and slot_at(@values(), @period(), index) == slot
+        and found.time == @values()[index]
+      :lost => any dropout in @losses.dropouts { dropout.has_slot(slot, @values(), @period()) }
+    }
+  }
+
   if not (0 <= slot < @size) { return none }
   match @losses.place(slot) {
-    :filled(index) => Slot { time: @view.value(index), kind: :filled(index) }
+    :filled(index) => {
+      proof losses.time_of_value(@values(), @period(), index)
+      Slot { time: @view.value(index), kind: :filled(index) }
+    }
     :lost(time) => Slot { time, kind: :lost }
   }
 }
@@ -113,17 +135,33 @@ pub fn Grid.get(self, slot: Int) -> Slot? {
 // Returns the slot whose time is nearest the target, lost or not, or the earlier of two that are
 // equally near. A target beyond either end gets that end. Returns none only if there are no slots.
 pub fn Grid.nearest(self, target: Int) -> Int? {
+  claim never panics
+  claim never allocates
+  claim Stretch.value.calls.size <= 2 + halvings(2 * @view.axis.limit)
+  claim if result is some(slot) { @is_nearest(slot, target) } else { @size == 0 }
+
   if @size == 0 { return none }
   above = @view.count_below(target)
+  proof an_end_is_nearest_beyond_it(self, target)
   if above == 0 { return 0 }
   if above == @view.size { return @size - 1 }
 
   first = @losses.slot_of(above - 1)
   parts = @losses.slot_of(above) - first
-  first + losses.nearest_between(@view.value(above - 1), @view.value(above), parts, target)
+  k = losses.nearest_between(@view.value(above - 1), @view.value(above), parts, target)
+  proof the_nearest_is_in_the_interval(self, target, above, k)
+  first + k
 }
 
-// What a grid was made from.
+// The claims are written in terms of these definitions.
 
 spec fn Grid.values(self) -> [Int] { @losses.values }
 spec fn Grid.period(self) -> Period { @losses.period }
+spec fn Grid.time(self, slot: Int) -> Int { time_at(@values(), @period(), slot) }
+
+// Whether no slot's time is nearer the target than this one's, and no earlier one's is as near.
+spec fn Grid.is_nearest(self, slot: Int, target: Int) -> Bool {
+  0 <= slot < @size and every other in 0..@size {
+    losses.is_preferred(slot, @time(slot), other, @time(other), target)
+  }
+}

@@ -81,36 +81,63 @@ internal fn Losses.add(edit self, index: Size, from: Int, to: Int) fails TooMany
 }
 
 internal fn Losses.slot_of(self, index: Size) -> Int {
-  index + @totals[@dropouts.partition_point(each => each.index <= index)]
+  proved require index < @values.size, @is_complete()
+  claim never panics
+  claim result == slot_at(@values, @period, index)
+
+  passed = @dropouts.partition_point(each => each.index <= index)
+  proof slots_between_dropouts(self, passed, index)
+  index + @totals[passed]
 }
 
 // What a slot holds. A lost one comes with its time.
 internal type Place = filled(Size) | lost(Int)
 
 internal fn Losses.place(self, slot: Int) -> Place {
+  proved require 0 <= slot < @slots, @is_complete()
+  claim never panics
+  claim match result {
+    :filled(index) => index < @values.size and slot_at(@values, @period, index) == slot
+    :lost(time) => time == time_at(@values, @period, slot)
+      and any dropout in @dropouts { dropout.has_slot(slot, @values, @period) }
+  }
+
   passed = @dropouts.size.partition_point(j => @dropouts[j].index + @totals[j + 1] <= slot)
 
   // This is the slot's index, unless the next dropout has begun.
   index = slot - @totals[passed]
   if @dropouts.get(passed) is some(next) and index >= next.index {
+    proof time_in_interval(@values, @period, next.index, slot)
+    prove next.has_slot(slot, @values, @period)
     return :lost(time_between(next.from, next.to, next.lost + 1, index - next.index + 1))
   }
 
+  proof slots_between_dropouts(self, passed, index)
   :filled(index)
 }
 
 // Divides an interval into equal parts, and returns the time after k of them. A half is rounded up.
 fn time_between(from: Int, to: Int, parts: Int, k: Int) -> Int {
+  proved require from < to, 0 <= k <= parts, parts >= 1
+  claim never panics
+  claim result == from + share(to - from, parts, k)
+
   // Doubling the product could overflow, and adding half of `parts` rounds the same way.
   Int(from + ((i128(to) - from) * k + parts / 2) / parts)
 }
 
 // Which of the times that divide an interval is nearest a target in it, the earlier of a tie.
 internal fn nearest_between(from: Int, to: Int, parts: Int, target: Int) -> Int {
+  proved require from < target <= to, 1 <= parts <= to - from
+  claim never panics
+  claim 0 <= result <= parts
+  claim is_nearest_share(to - from, parts, result, target - from)
+
   // This is the last one that's before the target until it's rounded, so it's this one or the next.
   k = Int(((i128(target) - from) * parts - 1) / (i128(to) - from))
   behind = i128(target) - time_between(from, to, parts, k)
   ahead = i128(time_between(from, to, parts, k + 1)) - target
+  proof one_of_two_is_nearest(to - from, parts, k, target - from)
   if behind <= ahead { k } else { k + 1 }
 }
 
@@ -133,6 +160,59 @@ internal spec fn slot_count(values: [Int], period: Period) -> Int {
   if values.size == 0 { 0 } else { slot_at(values, period, values.size - 1) + 1 }
 }
 
+// The index of the first value whose slot isn't before this one.
+internal spec fn index_from(values: [Int], period: Period, slot: Int) -> Int {
+  claim result >= 0 and slot <= slot_at(values, period, result)
+  claim result == 0 or slot_at(values, period, result - 1) < slot
+
+  if slot <= 0 { return 0 }
+  index = index_from(values, period, slot - 1)
+  if slot <= slot_at(values, period, index) { index } else { index + 1 }
+}
+
+// A slot's time. The slots from one value to the next divide their interval equally.
+internal spec fn time_at(values: [Int], period: Period, slot: Int) -> Int {
+  opaque
+
+  index = index_from(values, period, slot)
+  if not (0 < index < values.size) { return values.first() else 0 }
+  first = slot_at(values, period, index - 1)
+  parts = max(1, periods_at(values, period, index))
+  values[index - 1] + share(values[index] - values[index - 1], parts, slot - first)
+}
+
+// The whole number that's nearest k of an interval's equal parts, and the greater of a tie.
+internal spec fn share(interval: Int, parts: Int, k: Int) -> Int {
+  opaque
+
+  require parts >= 1
+  claim (2 * result - 1) * parts <= 2 * interval * k < (2 * result + 1) * parts
+
+  (2 * interval * k + parts).floor_div(2 * parts)
+}
+
+// Whether a slot's time is nearer the target than another's, or is as near and the slot isn't
+// later.
+internal spec fn is_preferred(
+  slot: Int,
+  time: Int,
+  other: Int,
+  other_time: Int,
+  target: Int,
+) -> Bool {
+  (off, other_off) =
+    (max(time - target, target - time), max(other_time - target, target - other_time))
+  off < other_off or (off == other_off and slot <= other)
+}
+
+internal spec fn is_nearest_share(interval: Int, parts: Int, k: Int, target: Int) -> Bool {
+  require parts >= 1
+
+  every other in 0..=parts {
+    is_preferred(k, share(interval, parts, k), other, share(interval, parts, other), target)
+  }
+}
+
 // The indexes, up to and including `last`, that come after a dropout.
 internal spec fn dropout_indexes(values: [Int], period: Period, last: Int) -> [Int] {
   opaque
@@ -152,6 +232,11 @@ internal spec fn Dropout.is_among(self, values: [Int], period: Period) -> Bool {
     and @to == values[@index]
     and @lost == periods_at(values, period, @index) - 1
     and @lost >= 1
+}
+
+// Whether a slot is between those of the values on its two sides.
+internal spec fn Dropout.has_slot(self, slot: Int, values: [Int], period: Period) -> Bool {
+  slot_at(values, period, @index - 1) < slot < slot_at(values, period, @index)
 }
 
 // Whether it accounts for just the intervals up to this index.

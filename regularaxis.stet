@@ -6,10 +6,10 @@ pub module
 must only panic explicitly
 must terminate
 
-part breaks, grids, views, proofs/breaks
+part breaks, grids, views, proofs/breaks, proofs/grids
 
 import ./corrections
-import ./losses { Losses, slot_at, slot_count }
+import ./losses { Losses, slot_at, slot_count, time_at }
 import ./periods
 import ./steps { Ratio, halvings }
 import ./stretches { OpenStretch, is_rising, no_step_fits, splits_at }

@@ -32,3 +32,105 @@ internal proof fn single_periods_change_nothing(found: Losses, first: Int, last:
     one_more_index(found.values, found.period, last)
   }
 }
+
+// Slots go up by at least 1 an index, and between two dropouts they have no room for more.
+proof fn slots_between_dropouts(found: Losses, passed: Int, index: Int) {
+  spec dropouts = found.dropouts
+
+  require found.is_complete(), 0 <= index < found.values.size, 0 <= passed <= dropouts.size
+  require passed == 0 or dropouts[passed - 1].index <= index
+  require passed == dropouts.size or index < dropouts[passed].index
+
+  claim slot_at(found.values, found.period, index) == index + found.totals[passed]
+
+  first = if passed == 0 { 0 } else { dropouts[passed - 1].index }
+  end = if passed == dropouts.size { found.values.size } else { dropouts[passed].index }
+  slots_rise(found.values, found.period, first, index)
+  slots_rise(found.values, found.period, index, end - 1)
+}
+
+internal proof fn shares_rise(interval: Int, parts: Int, j: Int, k: Int) {
+  require 1 <= parts <= interval
+  claim if j < k { share(interval, parts, j) < share(interval, parts, k) }
+  claim if k < j { share(interval, parts, k) < share(interval, parts, j) }
+  claim share(interval, parts, 0) == 0 and share(interval, parts, parts) == interval
+}
+
+proof fn one_of_two_is_nearest(interval: Int, parts: Int, k: Int, target: Int) {
+  require 1 <= parts <= interval, k * interval < target * parts <= (k + 1) * interval
+
+  spec behind = target - share(interval, parts, k)
+  spec ahead = share(interval, parts, k + 1) - target
+
+  claim is_nearest_share(interval, parts, if behind <= ahead { k } else { k + 1 }, target)
+
+  prove behind >= 0 and ahead >= 0
+  prove every other in 0..=parts {
+    (other >= k or share(interval, parts, other) < share(interval, parts, k))
+      and (other <= k + 1 or share(interval, parts, other) > share(interval, parts, k + 1))
+  } by {
+    shares_rise(interval, parts, other, k)
+    shares_rise(interval, parts, other, k + 1)
+  }
+}
+
+internal proof fn index_is_unique(values: [Int], period: Period, index: Int, slot: Int) {
+  require index >= 0, slot <= slot_at(values, period, index)
+  require index == 0 or slot_at(values, period, index - 1) < slot
+  claim index_from(values, period, slot) == index
+
+  found = index_from(values, period, slot)
+  if found < index { slots_rise(values, period, found, index - 1) }
+  if index < found { slots_rise(values, period, index, found - 1) }
+}
+
+internal proof fn time_of_value(values: [Int], period: Period, index: Int) {
+  require is_rising(values), 0 <= index < values.size
+  claim time_at(values, period, slot_at(values, period, index)) == values[index]
+
+  index_is_unique(values, period, index, slot_at(values, period, index))
+  unfold time_at(values, period, slot_at(values, period, index))
+  if index > 0 {
+    shares_rise(values[index] - values[index - 1], max(1, periods_at(values, period, index)), 0, 0)
+  }
+}
+
+internal proof fn time_in_interval(values: [Int], period: Period, index: Int, slot: Int) {
+  spec first = slot_at(values, period, index - 1)
+  spec parts = max(1, periods_at(values, period, index))
+
+  require is_rising(values), 1 <= index < values.size, first <= slot <= first + parts
+
+  claim time_at(values, period, slot)
+    == values[index - 1] + share(values[index] - values[index - 1], parts, slot - first)
+
+  if slot == first {
+    time_of_value(values, period, index - 1)
+    shares_rise(values[index] - values[index - 1], parts, 0, 0)
+  } else {
+    index_is_unique(values, period, index, slot)
+    unfold time_at(values, period, slot)
+  }
+}
+
+internal proof fn times_rise(values: [Int], period: Period, earlier: Int, later: Int) {
+  require is_rising(values)
+  claim if 0 <= earlier < later < slot_count(values, period) {
+    time_at(values, period, earlier) < time_at(values, period, later)
+  }
+
+  if 0 <= earlier < later < slot_count(values, period) {
+    times_rise(values, period, earlier, later - 1)
+    index = index_from(values, period, later)
+    if index >= values.size { slots_rise(values, period, values.size - 1, index - 1) }
+    k = later - slot_at(values, period, index - 1)
+    time_in_interval(values, period, index, later - 1)
+    time_in_interval(values, period, index, later)
+    shares_rise(
+      values[index] - values[index - 1],
+      max(1, periods_at(values, period, index)),
+      k - 1,
+      k,
+    )
+  }
+}
