@@ -6,7 +6,7 @@ pub module
 must only panic explicitly
 must terminate
 
-part breaks, grids, views, proofs/breaks, proofs/grids
+part breaks, grids, grid_laws, views, proofs/breaks, proofs/grids
 
 import ./corrections
 import ./losses { Losses, slot_at, slot_count, time_at }

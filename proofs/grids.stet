@@ -50,3 +50,94 @@ proof fn the_nearest_is_in_the_interval(grid: Grid, target: Int, above: Int, k: 
     prove losses.is_preferred(first + k, grid.time(first + k), inside, grid.time(inside), target)
   }
 }
+
+// The first value that isn't before a slot is the only one that could fill it or end its dropout.
+proof fn a_slot_has_one_owner(grid: Grid, slot: Int) {
+  spec owner = losses.index_from(grid.values(), grid.period(), slot)
+
+  claim every index in 0..grid.values().size {
+    if slot_at(grid.values(), grid.period(), index) == slot {
+      index == owner and 0 <= slot < grid.size
+    }
+  } by {
+    losses.index_is_unique(grid.values(), grid.period(), index, slot)
+    losses.slots_rise(grid.values(), grid.period(), index, grid.values().size - 1)
+  }
+
+  claim every dropout in grid.losses.dropouts {
+    if dropout.has_slot(slot, grid.values(), grid.period()) {
+      dropout.index == owner and 0 <= slot < grid.size
+    }
+  } by {
+    losses.index_is_unique(grid.values(), grid.period(), dropout.index, slot)
+    losses.slots_rise(grid.values(), grid.period(), dropout.index, grid.values().size - 1)
+  }
+}
+
+proof fn slots_agree(short: Grid, long: Grid, index: Int) {
+  require short.values().is_prefix_of(long.values()), short.period() == long.period()
+  claim if index < short.values().size {
+    slot_at(short.values(), short.period(), index) == slot_at(long.values(), long.period(), index)
+  }
+
+  if 0 < index < short.values().size { slots_agree(short, long, index - 1) }
+}
+
+proof fn contents_agree(short: Grid, long: Grid, slot: Int) {
+  spec period = short.period()
+
+  require short.values().is_prefix_of(long.values()), period == long.period()
+
+  claim short.size <= long.size
+  claim if slot < short.size { long.get(slot) == short.get(slot) }
+
+  last = short.values().size - 1
+  if last < 0 { return }
+  slots_agree(short, long, last)
+  losses.slots_rise(long.values(), period, last, long.values().size - 1)
+  if not (0 <= slot < short.size) { return }
+
+  owner = losses.index_from(short.values(), period, slot)
+  if owner > last { losses.slots_rise(short.values(), period, last, owner - 1) }
+  slots_agree(short, long, owner)
+  slots_agree(short, long, owner - 1)
+  losses.index_is_unique(long.values(), period, owner, slot)
+  prove short.time(slot) == long.time(slot) by {
+    unfold time_at(short.values(), period, slot)
+    unfold time_at(long.values(), period, slot)
+  }
+
+  a_slot_has_one_owner(short, slot)
+  a_slot_has_one_owner(long, slot)
+}
+
+proof fn lists_agree(short: Grid, long: Grid) {
+  spec size = short.values().size
+
+  require short.values().is_prefix_of(long.values()), short.period() == long.period()
+
+  claim long.losses.dropouts.filter(each => each.index < size) == short.losses.dropouts
+  claim long.losses.crowded.filter(each => each < size) == short.losses.crowded
+
+  losses.indexes_agree(
+    short.values(),
+    long.values(),
+    short.period(),
+    max(0, long.values().size - 1),
+  )
+
+  kept = long.losses.dropouts.filter(each => each.index < size)
+  filter_by_key(long.losses.dropouts, each => Int(each.index), size)
+  filter_by_key(long.losses.crowded, each => Int(each), size)
+  prove kept.map(each => Int(each.index)) == short.losses.dropouts.map(each => Int(each.index))
+  prove every j in 0..kept.size { kept[j].index == short.losses.dropouts[j].index }
+  prove every each in kept { each.is_among(short.values(), short.period()) }
+  prove long.losses.crowded.filter(each => each < size).map(each => Int(each))
+    == short.losses.crowded.map(each => Int(each))
+}
+
+proof fn filter_by_key<T: Exact>(items: [T], key: fn(T) -> Int, end: Int) {
+  claim items.filter(item => key(item) < end).map(key) == items.map(key).filter(each => each < end)
+
+  if items.size > 0 { filter_by_key(items[..items.size - 1], key, end) }
+}

@@ -134,3 +134,21 @@ internal proof fn times_rise(values: [Int], period: Period, earlier: Int, later:
     )
   }
 }
+
+// Past the end of the shorter list, every index counts as one period, so it adds nothing.
+internal proof fn indexes_agree(short: [Int], long: [Int], period: Period, last: Int) {
+  spec end = max(0, min(last, short.size - 1))
+
+  require short.is_prefix_of(long), last >= 0
+
+  claim dropout_indexes(long, period, last).filter(index => index < short.size)
+    == dropout_indexes(short, period, end)
+  claim crowded_indexes(long, period, last).filter(index => index < short.size)
+    == crowded_indexes(short, period, end)
+
+  if last > 0 {
+    indexes_agree(short, long, period, last - 1)
+    one_more_index(short, period, last)
+    one_more_index(long, period, last)
+  }
+}

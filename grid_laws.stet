@@ -1,0 +1,58 @@
+// What's true of every grid, in terms of the calls that a user makes.
+
+part of regularaxis
+
+// Every value has exactly one slot, which gives back its index and value.
+pub proof fn every_value_has_one_slot(grid: Grid, index: Size, other: Int) {
+  require index < grid.values().size
+  claim grid.slot_of(index) is some(slot)
+    and grid.get(slot) == Slot { time: grid.values()[index], kind: :filled(index) }
+  claim if grid.get(other)?.kind == SlotKind.filled(index) { grid.slot_of(index) == other }
+
+  slot = slot_at(grid.values(), grid.period(), index)
+  losses.slots_rise(grid.values(), grid.period(), index, grid.values().size - 1)
+  a_slot_has_one_owner(grid, slot)
+}
+
+// A lost slot is in exactly one dropout, and a filled one is in none.
+pub proof fn a_lost_slot_is_in_one_dropout(grid: Grid, slot: Int) {
+  spec dropouts = grid.dropouts()
+
+  claim (grid.get(slot)?.kind == SlotKind.lost)
+    == any dropout in dropouts { grid.is_in(dropout, slot) }
+  claim every j in 0..dropouts.size {
+    every i in 0..j {
+      not (grid.is_in(dropouts[i], slot) and grid.is_in(dropouts[j], slot))
+    }
+  }
+
+  a_slot_has_one_owner(grid, slot)
+}
+
+pub proof fn slot_times_rise(grid: Grid, earlier: Int, later: Int) {
+  require 0 <= earlier < later < grid.size
+  claim grid.get(earlier) is some(first)
+    and grid.get(later) is some(second)
+    and first.time < second.time
+
+  losses.times_rise(grid.values(), grid.period(), earlier, later)
+}
+
+// Whatever axes, limits and views two grids came from, they agree as far as their values do.
+pub proof fn more_values_change_nothing(short: Grid, long: Grid, index: Int, slot: Int) {
+  require short.values().is_prefix_of(long.values()), short.period() == long.period()
+  claim short.size <= long.size
+  claim if index < short.values().size { long.slot_of(index) == short.slot_of(index) }
+  claim if slot < short.size { long.get(slot) == short.get(slot) }
+  claim long.dropouts().filter(each => each.index < short.values().size) == short.dropouts()
+  claim long.crowded().filter(each => each < short.values().size) == short.crowded()
+
+  slots_agree(short, long, index)
+  contents_agree(short, long, slot)
+  lists_agree(short, long)
+}
+
+// Whether this is one of the `lost` slots just before that of the value after the dropout.
+spec fn Grid.is_in(self, dropout: Dropout, slot: Int) -> Bool {
+  @slot_of(dropout.index) is some(after) and after - dropout.lost <= slot < after
+}
