@@ -52,6 +52,27 @@ pub proof fn more_values_change_nothing(short: Grid, long: Grid, index: Int, slo
   lists_agree(short, long)
 }
 
+// Suppose that value i is sample number `ticks[i]` of a clock with the grid's period, and strays by
+// under a quarter of it. Then no loss is missed or made up, and there's no false warning.
+pub proof fn the_count_is_right(grid: Grid, ticks: [Int], origin: Int) {
+  require ticks.size == grid.values().size >= 1, is_rising(ticks)
+  require every i, value in grid.values() {
+    is_within_a_quarter(value, ticks[i], grid.period(), origin)
+  }
+
+  claim every i, tick in ticks { grid.slot_of(i) is some(slot) and slot == tick - ticks[0] }
+  claim grid.lost == ticks[ticks.size - 1] - ticks[0] + 1 - ticks.size
+  claim grid.crowded().is_empty()
+
+  slots_follow_the_clock(grid.values(), grid.period(), ticks, origin, ticks.size - 1)
+}
+
+// Whether a value is under a quarter of a period from a tick's true time. Tick 0 needn't be at a
+// whole number, so `origin` is its time multiplied by 4 and the period's denominator.
+spec fn is_within_a_quarter(value: Int, tick: Int, period: Period, origin: Int) -> Bool {
+  apart(4 * value * period.denominator, origin + 4 * tick * period.numerator) < period.numerator
+}
+
 // Whether this is one of the `lost` slots just before that of the value after the dropout.
 spec fn Grid.is_in(self, dropout: Dropout, slot: Int) -> Bool {
   @slot_of(dropout.index) is some(after) and after - dropout.lost <= slot < after

@@ -9,7 +9,7 @@ internal proof fn slots_rise(values: [Int], period: Period, earlier: Int, later:
   if earlier < later { slots_rise(values, period, earlier, later - 1) }
 }
 
-proof fn one_more_index(values: [Int], period: Period, index: Int) {
+internal proof fn one_more_index(values: [Int], period: Period, index: Int) {
   spec count = periods_at(values, period, index)
 
   require index >= 1

@@ -1,5 +1,5 @@
 import random
-import regularaxis { Axis, Grid, InvalidPeriod, Limit, Period, Slot, TooManySlots, View }
+import regularaxis { Axis, Grid, InvalidPeriod, Pause, Period, Slot, TooManySlots, View }
 import ./model
 
 // Each answer is the same with any limit.
@@ -170,6 +170,31 @@ test "so does that of any view of a recording" (seed: Int, limit: u8, sevenths: 
   expect_like_model(axis.view(), period)
   part = try axis.slice(start % 30, 60 - start % 7)
   for n in 1..=3 { expect_like_model(part.every_nth(n), period) }
+}
+
+test "the count is right if stamps stray by under a quarter of the period" (seed: Int, limit: u8) {
+  var rng = random.new(seed), ticks: List<Int> = [0]
+  for _ in 0..100 {
+    ticks.push(ticks[ticks.size - 1] + if rng.chance(0.3) { rng.between(2, 9) } else { 1 })
+  }
+
+  // Cutting off the fraction takes the stray up to 7 2/3, and a quarter of the period is 8 1/3.
+  axis = Axis.of(ticks.map(tick => tick * 100 / 3 + 7 * rng.between(-1, 1)), limit)
+  grid = axis.grid(Period(100, 3))
+  expect grid.lost == ticks[100] - 100 and grid.crowded().is_empty()
+  for index, tick in ticks { expect grid.slot_of(index) == tick }
+}
+
+test "stamps that stray by just a quarter can hide a loss" {
+  // The true times are 0 and 40.
+  axis = axis_of([5, 35])
+  expect axis.grid(Period(20)).lost == 0
+}
+
+test "one stray stamp can make a gap among the breaks, though nothing was lost" {
+  axis = Axis.of([0, 10, 20, 32, 40, 50, 60], 0)
+  expect axis.breaks()[0].kind == :gap(Pause { from: 20, to: 32 })
+  expect axis.grid(Period(10)).lost == 0
 }
 
 // The periods run past both points where a stretch stops being passed over, at two thirds of its
