@@ -1,7 +1,7 @@
 // Times each operation on several kinds of axis, and checks every value that it reads.
 // Its arguments are the number of values, and optionally the name of one kind.
 
-import regularaxis { Axis }
+import regularaxis { Axis, Period }
 
 table Kind   | limit: Int {
   steady     | 0
@@ -62,6 +62,25 @@ fn measure(kind: Kind, size: Int) {
   listed = each_took(start, size.ceil_div(10))
   Console.print(
     "{kind.name}: append {append}, get {get}, nearest {nearest}, listing {listed}, {axis.breaks().size} breaks"
+  )
+  measure_grid(axis, if kind == :fractional { Period(10_000_000, 441) } else { Period(1_000_000) })
+}
+
+fn measure_grid(axis: Axis, period: Period) {
+  var start = Clock.monotonic()
+  grid = axis.grid(period)
+  making = Clock.monotonic() - start
+
+  lookups = min(grid.size, 1_000_000)
+  start = Clock.monotonic()
+  for n in 0..lookups {
+    slot = scramble(n) % grid.size
+    found = grid.get(slot) else panic("a slot is missing")
+    if grid.nearest(found.time) != slot { panic("a slot wasn't found") }
+  }
+
+  Console.print(
+    "  grid: made in {making}, get and nearest {each_took(start, lookups)}, {grid.lost} lost"
   )
 }
 

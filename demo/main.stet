@@ -1,7 +1,7 @@
 // A sensor's timestamps, in microseconds. It samples at 300 Hz with a little jitter, drops out for
 // a second, and later slows to 100 Hz.
 
-import regularaxis { Axis }
+import regularaxis { Axis, Period }
 
 fn record() -> Axis {
   var axis = Axis(limit: 4)
@@ -36,4 +36,10 @@ fn main() {
   }
 
   Console.print("every 800th: {axis.every_nth(800).values()}")
+
+  // A grid has one period, so it's made from the part before the change of speed.
+  if axis.slice(0, axis.count_below(10_000_000)) is some(fast) {
+    grid = fast.grid(Period(1_000_000, 300))
+    Console.print("at 300 Hz: {grid.lost} of {grid.size} samples lost")
+  }
 }

@@ -12,5 +12,6 @@ test "the demo finds the dropout and the change of speed" {
     "index 2701: a new rate",
     "nearest to 4900000: index 1200, among [3996667, 5000000, 5003334]",
     "every 800th: [0, 2666667, 6333334, 9000000]",
+    "at 300 Hz: 300 of 3000 samples lost",
   ]
 }
