@@ -42,22 +42,74 @@ demo/main.stet is a longer example.
 | `values()` | Copies the values into a list. |
 | `stretches()` | Each one's `first_index`, `start`, `size()`, `step()` and `largest_correction()`. |
 | `breaks()` | The index at which each later stretch starts, with `:gap(pause)` or `:new_rate`. |
+| `grid(period)` | A slot for each sample that should have come. Use it to count lost samples. |
 
 A `View` borrows the axis and copies nothing. It has `size`, `get`, `nearest`, `count_below`,
-`slice`, `every_nth` and `values`, all in its own indexes. `view()` is a view of the whole axis.
+`slice`, `every_nth`, `values` and `grid`, all in its own indexes. `view()` views the whole axis.
+
+## Counting lost samples
+Breaks can't say how many samples were lost, but a grid can, given the instrument's period. It has
+one slot for each sample that should have come, from the first value to the last.
+
+```stet
+import lab/regularaxis { Axis, Period }
+
+fn main() {
+  axis = Axis.of([0, 33, 66, 166, 200], limit: 2)
+  grid = axis.grid(Period(100, 3))  // The period is 100/3.
+  Console.print("{grid.lost} of {grid.size} samples were lost")  // 2 of 7
+  if not grid.crowded().is_empty() { Console.print("check the period and the stamps") }
+
+  for dropout in grid.dropouts() {
+    Console.print("{dropout.lost} between {dropout.from} and {dropout.to}")  // 2 between 66 and 166
+  }
+
+  if grid.nearest(140) is some(slot) and grid.get(slot) is some(found) {
+    match found.kind {
+      :filled(index) => Console.print("slot {slot} has the value at index {index}")
+      :lost => Console.print("slot {slot} was due at {found.time}")  // slot 4 was due at 133
+    }
+  }
+}
+```
+
+Each interval between neighboring values is rounded to n periods, with halves going down. If n is 2
+or more, it's a **dropout** that loses n - 1 slots, whose times divide it equally, with halves going
+up. If n is 0, the later value is **crowded**. It still takes the next slot, and warns of a stray
+stamp or a wrong period.
+
+**The count is right when the period is true and stamps stray by under a quarter of it.** The
+axis's limit makes no difference. If the speed changes, make a grid from a slice for each speed.
+
+| Call | What it does |
+|-|-|
+| `Period(10)`, `Period(100, 3)` | Makes a period. If it or its denominator is below 1, this fails with `InvalidPeriod`. |
+| `Period.from_step(step)` | The same, from a stretch's step. |
+| `grid(period)` | Makes a grid, or fails with `TooManySlots` if it would have more than 2^63 - 1. |
+| `size`, `lost` | How many slots there are, and how many of them were lost. |
+| `dropouts()` | Each one's `index` after it, the values `from` and `to`, and how many were `lost`. |
+| `crowded()` | The indexes of the crowded values. |
+| `slot_of(index)` | The slot of the value at an index, or none. |
+| `get(slot)` | A slot's `time` and its `kind`, `:filled(index)` or `:lost`, or none if it's out of range. |
+| `nearest(target)` | The slot whose time is nearest, lost or not, or none if there are no slots. |
+
+A `Grid` borrows the axis as a view does, so make a new one after you append.
 
 ## Choosing the limit
 If values stray by up to j each way from their true times, use a limit of 2j, since a stretch's
 first value strays too. Cutting off a timestamp's fraction counts as straying. With a smaller limit,
 jitter causes breaks. With a much larger one, corrections may grow to fill it, and take more memory.
 
-To find dropouts, the step has to be at least five times the limit, plus 2. Otherwise a dropout may
-be held as corrections or pass for a fractional step, and then it's called a new rate or isn't
-listed at all. So even with a limit of 0, a counter that goes up by 1 can skip a number unnoticed.
+For breaks to show dropouts, the step has to be at least five times the limit, plus 2. Otherwise a
+dropout may be held as corrections or pass for a fractional step, and then it's called a new rate or
+isn't listed at all. So even with a limit of 0, a counter that goes up by 1 can skip a number with
+no break.
 
 A break is a **gap** if the values there are further apart than the rates on both sides would put
 them, by more than twice the limit. Any other break is a **new rate**. Two dropouts in quick
-succession may be listed as one gap, with a lone value inside it.
+succession may be listed as one gap, with a lone value inside it. And one stray stamp can make a
+break that's called a gap, though nothing was lost: with a limit of 0, the values 0, 10, 20, 32, 40,
+50, 60 have a gap from 20 to 32. To count losses, use a grid.
 
 ## Speed and memory
 A stretch takes about 100 bytes. If it has corrections, they take 2 bits a value up to ±1, 4 bits up
@@ -76,6 +128,10 @@ whole program's peak, of which 8 MB is the benchmark's own. A plain list would t
 | Jitter of ±3 | 1 | 40 ns | 80 ns | 200 ns | 14 MB |
 | The same, with dropouts | 10,000 | 70 ns | 300 ns | 450 ns | 14 MB |
 | No regularity at all, where a plain list is better | 5,000,000 | 80 ns | 1.8 µs | 2.3 µs | 770 MB |
+
+A grid stores 40 bytes for each dropout and 8 for each crowded value, and its lookups are binary
+searches. Making one passes over each stretch whose step and largest correction rule out both, and
+reads the values of any other. For the four axes above, it took 1 µs, 1 µs, 3 ms and 2 s.
 
 ## What's proved
 All of this holds for any values and any limit.
@@ -106,6 +162,18 @@ All of this holds for any values and any limit.
 - If such a stretch could come from a steady clock with jitter of half the limit, each interval in a
   gap beside it is longer than that clock and its jitter could give.
 
+**Grids**, for any period, on an axis or a view
+- A period is refused just when it or its denominator is below 1, and a grid just when it would have
+  more than 2^63 - 1 slots.
+- Its counts, dropouts, crowded values, slots and times are those that the rule above gives from the
+  values and the period alone. An index or a slot gets none just when it's out of range.
+- Every value has exactly one slot, which gives back its index and value. Every other slot is lost
+  and in exactly one dropout. Slot times strictly rise.
+- `nearest` gives the slot whose time is nearest, and the earlier one of a tie.
+- A grid of more values agrees with the old one on all its slots, dropouts and crowded values.
+- If the period is true and stamps stray by under a quarter of it, each value's slot is its sample's
+  number, counted from the first value's. So `lost` is exact, and no value is crowded.
+
 **Every call returns.** None overflows, panics or runs forever. That leaves out running out of
 memory, and appending to an axis that already has 2^56 values, which panics.
 
@@ -113,6 +181,8 @@ memory, and appending to an axis that already has 2^56 values, which panics.
 writes. They don't cover its other work, such as the search among the stretches, or its time.
 - Making a view reads no values. Neither that nor a lookup allocates.
 - `get` reads at most one value. `nearest` reads at most two more than `count_below` may.
+- A grid's `get` and `nearest` keep to the same bounds, and `slot_of` reads no values. None of the
+  three allocates.
 - `count_below` searches one stretch. It reads no values if that has no corrections, and at most one
   if they're within half a step. It never reads more than the number of bits in twice the limit.
 - `append` reads no values and writes one correction, unless it changes the step of a stretch with
@@ -135,7 +205,9 @@ A limit that's negative, or an `n` below 1 for `every_nth`, panics at the call.
 - The time and memory that a whole axis takes, and so that the search among stretches is quick.
   test/large.stet builds and reads axes of up to ten million values, within a cap on memory and a
   loose one on time. The figures in the table above were only measured.
-- The text that a `Step` or a `NotRising` is shown as.
+- A grid's memory, that making one passes over steady stretches, and that no lookup walks through
+  the dropouts. test/large_grids.stet tries those on millions of values, within caps of both kinds.
+- Which dropout a `TooManySlots` names, and the text that a step or a refusal is shown as.
 
-The tests also compare stretches, breaks, lookups and views with slow, plain versions in
+The tests also compare stretches, breaks, lookups, views and grids with slow, plain versions in
 tests/model.tests. The lemmas are in proofs/.
