@@ -9,9 +9,7 @@ pub proof fn every_value_has_one_slot(grid: Grid, index: Size, other: Int) {
     and grid.get(slot) == Slot { time: grid.values()[index], kind: :filled(index) }
   claim if grid.get(other)?.kind == SlotKind.filled(index) { grid.slot_of(index) == other }
 
-  slot = slot_at(grid.values(), grid.period(), index)
-  losses.slots_rise(grid.values(), grid.period(), index, grid.values().size - 1)
-  a_slot_has_one_owner(grid, slot)
+  a_slot_has_one_owner(grid, slot_at(grid.values(), grid.period(), index))
 }
 
 // A lost slot is in exactly one dropout, and a filled one is in none.
@@ -47,7 +45,6 @@ pub proof fn more_values_change_nothing(short: Grid, long: Grid, index: Int, slo
   claim long.dropouts().filter(each => each.index < short.values().size) == short.dropouts()
   claim long.crowded().filter(each => each < short.values().size) == short.crowded()
 
-  slots_agree(short, long, index)
   contents_agree(short, long, slot)
   lists_agree(short, long)
 }

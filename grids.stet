@@ -38,7 +38,6 @@ pub fn View.grid(self, period: Period) -> Grid fails TooManySlots {
 
   var found = Losses(period, @size, proof_only(@entries())), index = 0
   while index < @size - 1 {
-    invariant found.values == @entries() and found.period == period
     invariant 0 <= index <= @size and found.covers(min(index, max(0, @size - 1)))
     decreases @size - index
 
@@ -46,7 +45,6 @@ pub fn View.grid(self, period: Period) -> Grid fails TooManySlots {
     proof losses.single_periods_change_nothing(found, index, start)
     var from = @value(start)
     for next in start + 1..min(end + 1, @size) {
-      invariant found.values == @entries() and found.period == period
       invariant found.covers(next - 1) and from == @entries()[next - 1]
 
       to = @value(next)

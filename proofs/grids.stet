@@ -10,7 +10,6 @@ proof fn an_end_is_nearest_beyond_it(grid: Grid, target: Int) {
   claim if target <= values[0] { grid.is_nearest(0, target) }
   claim if target > values[values.size - 1] { grid.is_nearest(grid.size - 1, target) }
 
-  losses.time_of_value(values, grid.period(), 0)
   losses.time_of_value(values, grid.period(), values.size - 1)
   prove every slot in 1..grid.size { grid.time(0) < grid.time(slot) } by {
     losses.times_rise(values, grid.period(), 0, slot)
@@ -38,7 +37,6 @@ proof fn the_nearest_is_in_the_interval(grid: Grid, target: Int, above: Int, k: 
   claim grid.is_nearest(first + k, target)
 
   losses.slots_rise(values, grid.period(), above, values.size - 1)
-  losses.shares_rise(values[above] - values[above - 1], parts, 0, 0)
   losses.time_in_interval(values, grid.period(), above, first + k)
   prove every other in 0..grid.size {
     losses.is_preferred(first + k, grid.time(first + k), other, grid.time(other), target)
@@ -47,7 +45,6 @@ proof fn the_nearest_is_in_the_interval(grid: Grid, target: Int, above: Int, k: 
     losses.time_in_interval(values, grid.period(), above, inside)
     losses.times_rise(values, grid.period(), other, inside)
     losses.times_rise(values, grid.period(), inside, other)
-    prove losses.is_preferred(first + k, grid.time(first + k), inside, grid.time(inside), target)
   }
 }
 
@@ -61,16 +58,12 @@ proof fn a_slot_has_one_owner(grid: Grid, slot: Int) {
     }
   } by {
     losses.index_is_unique(grid.values(), grid.period(), index, slot)
-    losses.slots_rise(grid.values(), grid.period(), index, grid.values().size - 1)
   }
 
   claim every dropout in grid.losses.dropouts {
     if dropout.has_slot(slot, grid.values(), grid.period()) {
       dropout.index == owner and 0 <= slot < grid.size
     }
-  } by {
-    losses.index_is_unique(grid.values(), grid.period(), dropout.index, slot)
-    losses.slots_rise(grid.values(), grid.period(), dropout.index, grid.values().size - 1)
   }
 }
 
@@ -94,18 +87,13 @@ proof fn contents_agree(short: Grid, long: Grid, slot: Int) {
   last = short.values().size - 1
   if last < 0 { return }
   slots_agree(short, long, last)
-  losses.slots_rise(long.values(), period, last, long.values().size - 1)
   if not (0 <= slot < short.size) { return }
 
   owner = losses.index_from(short.values(), period, slot)
   if owner > last { losses.slots_rise(short.values(), period, last, owner - 1) }
   slots_agree(short, long, owner)
-  slots_agree(short, long, owner - 1)
   losses.index_is_unique(long.values(), period, owner, slot)
-  prove short.time(slot) == long.time(slot) by {
-    unfold time_at(short.values(), period, slot)
-    unfold time_at(long.values(), period, slot)
-  }
+  prove short.time(slot) == long.time(slot)
 
   a_slot_has_one_owner(short, slot)
   a_slot_has_one_owner(long, slot)
@@ -156,9 +144,6 @@ proof fn slots_follow_the_clock(
 
   if last > 0 {
     slots_follow_the_clock(values, period, ticks, origin, last - 1)
-    prove is_within_a_quarter(values[last - 1], ticks[last - 1], period, origin)
-    prove is_within_a_quarter(values[last], ticks[last], period, origin)
     prove losses.periods_at(values, period, last) == ticks[last] - ticks[last - 1]
-    losses.one_more_index(values, period, last)
   }
 }

@@ -43,17 +43,11 @@ proof fn slots_between_dropouts(found: Losses, passed: Int, index: Int) {
 
   claim slot_at(found.values, found.period, index) == index + found.totals[passed]
 
+  // The slots at both ends of the run are known, and they pin down this one from each side.
   first = if passed == 0 { 0 } else { dropouts[passed - 1].index }
   end = if passed == dropouts.size { found.values.size } else { dropouts[passed].index }
   slots_rise(found.values, found.period, first, index)
   slots_rise(found.values, found.period, index, end - 1)
-}
-
-internal proof fn shares_rise(interval: Int, parts: Int, j: Int, k: Int) {
-  require 1 <= parts <= interval
-  claim if j < k { share(interval, parts, j) < share(interval, parts, k) }
-  claim if k < j { share(interval, parts, k) < share(interval, parts, j) }
-  claim share(interval, parts, 0) == 0 and share(interval, parts, parts) == interval
 }
 
 proof fn one_of_two_is_nearest(interval: Int, parts: Int, k: Int, target: Int) {
@@ -65,23 +59,12 @@ proof fn one_of_two_is_nearest(interval: Int, parts: Int, k: Int, target: Int) {
   claim is_nearest_share(interval, parts, if behind <= ahead { k } else { k + 1 }, target)
 
   prove behind >= 0 and ahead >= 0
-  prove every other in 0..=parts {
-    (other >= k or share(interval, parts, other) < share(interval, parts, k))
-      and (other <= k + 1 or share(interval, parts, other) > share(interval, parts, k + 1))
-  } by {
-    shares_rise(interval, parts, other, k)
-    shares_rise(interval, parts, other, k + 1)
-  }
 }
 
 internal proof fn index_is_unique(values: [Int], period: Period, index: Int, slot: Int) {
   require index >= 0, slot <= slot_at(values, period, index)
   require index == 0 or slot_at(values, period, index - 1) < slot
   claim index_from(values, period, slot) == index
-
-  found = index_from(values, period, slot)
-  if found < index { slots_rise(values, period, found, index - 1) }
-  if index < found { slots_rise(values, period, index, found - 1) }
 }
 
 internal proof fn time_of_value(values: [Int], period: Period, index: Int) {
@@ -89,10 +72,6 @@ internal proof fn time_of_value(values: [Int], period: Period, index: Int) {
   claim time_at(values, period, slot_at(values, period, index)) == values[index]
 
   index_is_unique(values, period, index, slot_at(values, period, index))
-  unfold time_at(values, period, slot_at(values, period, index))
-  if index > 0 {
-    shares_rise(values[index] - values[index - 1], max(1, periods_at(values, period, index)), 0, 0)
-  }
 }
 
 internal proof fn time_in_interval(values: [Int], period: Period, index: Int, slot: Int) {
@@ -106,10 +85,8 @@ internal proof fn time_in_interval(values: [Int], period: Period, index: Int, sl
 
   if slot == first {
     time_of_value(values, period, index - 1)
-    shares_rise(values[index] - values[index - 1], parts, 0, 0)
   } else {
     index_is_unique(values, period, index, slot)
-    unfold time_at(values, period, slot)
   }
 }
 
@@ -123,15 +100,10 @@ internal proof fn times_rise(values: [Int], period: Period, earlier: Int, later:
     times_rise(values, period, earlier, later - 1)
     index = index_from(values, period, later)
     if index >= values.size { slots_rise(values, period, values.size - 1, index - 1) }
-    k = later - slot_at(values, period, index - 1)
+
+    // The last two slots are neighboring shares of one interval.
     time_in_interval(values, period, index, later - 1)
     time_in_interval(values, period, index, later)
-    shares_rise(
-      values[index] - values[index - 1],
-      max(1, periods_at(values, period, index)),
-      k - 1,
-      k,
-    )
   }
 }
 

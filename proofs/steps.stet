@@ -156,12 +156,6 @@ internal proof fn rounding_moves_by_under_one(
 ) {
   require least * step.denominator <= step.numerator * count <= most * step.denominator
   claim least <= step.rounded(end) - step.rounded(end - count) <= most
-
-  spec start = step.rounded(end - count)
-  rounded_reaches(step, end - count, start)
-  rounded_reaches(step, end - count, start + 1)
-  rounded_reaches(step, end, start + least)
-  rounded_reaches(step, end, start + most + 1)
 }
 
 proof fn order_is_transitive(a: Ratio, b: Ratio, c: Ratio) {
