@@ -129,9 +129,9 @@ whole program's peak, of which 8 MB is the benchmark's own. A plain list would t
 | The same, with dropouts | 10,000 | 70 ns | 300 ns | 450 ns | 14 MB |
 | No regularity at all, where a plain list is better | 5,000,000 | 80 ns | 1.8 µs | 2.3 µs | 770 MB |
 
-A grid stores 40 bytes for each dropout and 8 for each crowded value, and its lookups are binary
-searches. Making one passes over each stretch whose step and largest correction rule out both, and
-reads the values of any other. For the four axes above, it took 1 µs, 1 µs, 3 ms and 2 s.
+A grid takes about 40 bytes for each dropout and 8 for each crowded value. Making one passes over
+each stretch whose step and largest correction rule out both, and reads the values of any other. For
+the four axes above, that took 1 µs, 1 µs, 3 ms and 2 s. Its lookups are binary searches.
 
 ## What's proved
 All of this holds for any values and any limit.
@@ -206,7 +206,8 @@ A limit that's negative, or an `n` below 1 for `every_nth`, panics at the call.
   test/large.stet builds and reads axes of up to ten million values, within a cap on memory and a
   loose one on time. The figures in the table above were only measured.
 - A grid's memory, that making one passes over steady stretches, and that no lookup walks through
-  the dropouts. test/large_grids.stet tries those on millions of values, within caps of both kinds.
+  the dropouts. test/large_grids.stet tries those on millions of values, within a cap on memory and
+  a loose one on time.
 - Which dropout a `TooManySlots` names, and the text that a step or a refusal is shown as.
 
 The tests also compare stretches, breaks, lookups, views and grids with slow, plain versions in
