@@ -4,12 +4,14 @@
 None.
 
 ## Rules that must always hold
-1. Every value reads back exactly as I appended it, whatever I append later.
+1. Every value that I keep reads back exactly as I appended it, at the same index, whatever I take
+   back or append later.
 2. No correction is larger than my limit.
 3. A stretch is closed only when no step from its starting value keeps all its corrections within
    the limit.
 4. A lookup gives the index of the nearest value, and the earlier index if it's halfway between two.
-5. A value that doesn't rise is refused, and changes nothing. Any other is accepted.
+5. A value that isn't above the newest one that's kept is refused, and changes nothing. Any other is
+   accepted, even one that I took back.
 6. A slice, or every nth entry, has just the values that it would have in a plain list.
 7. Every break is listed, and one that's called a gap really has a pause in it.
 8. In a grid, every value has exactly one slot, which gives back its index and value. Every other
@@ -17,6 +19,8 @@ None.
 9. A grid depends only on the values and the period, never on the limit or where stretches end.
 10. After I append more, a new grid agrees with the old one on all its slots, dropouts and crowded
     values.
+11. Taking back n values is refused just when n is negative or more than the size, and then nothing
+    changes.
 
 ## Other rules that a user would notice
 - "Rising" is strict, so a value can't repeat.
@@ -34,7 +38,8 @@ None.
   8, 9 is one stretch with a step of 10/9.
 - A stretch's step is one of those that fit, in lowest terms. If some need no corrections, it's the
   one of those with the smallest denominator. Otherwise it may differ slightly from the true rate.
-- The last stretch's step, and the kinds of the latest breaks, may change as values are appended.
+- The last stretch's step, and the kinds of the latest breaks, may change as values are appended or
+  taken back.
 - The rate on each side of a break is the mean spacing, rounded up, of the nearest stretch that has
   three or more values, or of the last stretch if it has two. If there's no such stretch at all,
   it's the spacing of the two values before the break.
@@ -45,6 +50,14 @@ None.
 - An axis has room for 2^56 values, the most that a `Size` can count. Appending another panics.
 - A negative limit, or an `n` below 1 for `every_nth`, is the caller's mistake and panics.
   `Limit.of` and `Stride.of` check a number from outside.
+
+### Taking back
+- Taking back the newest n values leaves the axis as if they had never been appended. So the stretch
+  that has the newest kept value is open again, and its step and corrections go by its kept values.
+- Taking back 0 changes nothing. Taking back all leaves an empty axis with the same limit.
+- A refusal is a failure that gives n and the size.
+- The stretches before the one that has the newest kept value stay as they were, and the time
+  doesn't grow with the values in them. An axis stores nothing extra so that it can take back.
 
 ### Grids
 - A grid has one slot for each sample that should have come at a given period, from the first value
