@@ -307,6 +307,19 @@ internal fn OpenStretch.close(take self) -> Stretch {
   take @stretch
 }
 
+// The stretch as it was when it had just its first `count` values. The steps that were allowed then
+// aren't stored, and can't be told from those that are left, so it's grown again from its start.
+internal fn Stretch.reopened(self, count: Size, limit: Int) -> OpenStretch {
+  proved require 1 <= count <= @given.size, @is_sound(limit)
+
+  var open = OpenStretch(@first_index, @start, limit)
+  for position in 1..count {
+    if not open.extend(@value(position)) { panic("a stretch's own step fits its first values") }
+  }
+
+  open
+}
+
 // Chooses an allowed step. Each change costs a pass over the stretch, so changes have to be rare.
 //
 // A step that ends at the newest value is the best guess at the real rate. But it may be at the

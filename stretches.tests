@@ -7,6 +7,14 @@ fn grown(values: [Int], limit: Int) -> OpenStretch {
   open
 }
 
+fn expect_same(open: OpenStretch, before: OpenStretch) {
+  expect open.allowed == before.allowed and open.exact == before.exact
+  expect open.limit == before.limit and open.refitted_at == before.refitted_at
+  (after, earlier) = (open.stretch, before.stretch)
+  expect after.first_index == earlier.first_index and after.start == earlier.start
+  expect after.current_step == earlier.current_step and after.corrections == earlier.corrections
+}
+
 test "one value has no step yet" { expect grown([7], 0).stretch.step() is none }
 
 test "evenly stepped values get their own step and no corrections, whatever the limit" {
@@ -27,17 +35,26 @@ test "a value that no step fits changes nothing" {
   var open = grown([0, 11, 19, 30], 1)
   before = open
   expect not open.extend(each(31, 36, 44, 1000))
-  expect open.allowed == before.allowed and open.exact == before.exact
-  expect open.limit == before.limit and open.refitted_at == before.refitted_at
-  (after, earlier) = (open.stretch, before.stretch)
-  expect after.first_index == earlier.first_index and after.start == earlier.start
-  expect after.current_step == earlier.current_step and after.corrections == earlier.corrections
+  expect_same(open, before)
 }
 
 test "a generous limit doesn't pull the step away from the values" {
   stretch = grown(List.filled_by(500, k => 5 * k + k % 2), 50).stretch
   step = try stretch.step()
   expect (step.distance(499) - 5 * 499).abs() <= 1
+}
+
+test "a stretch that's reopened is as it was when it had just those values" {
+  values = [0, 12, 20, 30, 40, 49, 61, 72, 80]
+  count = each(1..=9)
+  expect_same(grown(values, 2).close().reopened(count, 2), grown(values[..count], 2))
+}
+
+test "a stretch that's reopened takes a value that its later ones had ruled out" {
+  var open = grown([0, 10, 20, 30], 1)
+  expect not open.extend(46)
+  open = open.close().reopened(2, 1)
+  for value in [23, 34, 46] { expect open.extend(value) }
 }
 
 // Whether the value cost a pass over the stretch. It goes by the step that a user would see.
