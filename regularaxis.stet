@@ -33,6 +33,13 @@ NotRising is Shown {
   }
 }
 
+// Taking back `n` values was refused, because that's negative or more than the axis's size.
+pub data CannotTakeBack { n: Int, size: Size }
+
+CannotTakeBack is Shown {
+  fn text(self) -> Text { "can't take back {@n} from an axis of size {@size}" }
+}
+
 pub type Axis {
   pub readonly limit: Limit,
   pub readonly size: Size,
@@ -40,7 +47,7 @@ pub type Axis {
   // The last stretch. It's none only while the axis is empty, as is `last`.
   open: OpenStretch?,
   pub readonly last: Int?,
-  // Every value that was accepted. It's only for claims, and takes no memory.
+  // Every value that was accepted and not taken back. It's only for claims, and takes no memory.
   appended: ProofOnly<List<Int>>,
 }
   claim @size == @appended.size and @last == @appended.last() and is_rising(@appended)
@@ -129,6 +136,34 @@ pub fn Axis.append(edit self, value: Int) fails NotRising {
   @size += 1
   @last = value
   @appended = proof_only(@appended + [value])
+}
+
+// Removes the newest `n` values, as if they had never been appended. If `n` is negative or more
+// than the size, this fails and changes nothing.
+//
+// It costs about as much as appending again the kept values of the stretch that's then the last,
+// however small `n` is. So take back several values in one call, and not one at a time.
+pub fn Axis.take_back(edit self, n: Int) fails CannotTakeBack {
+  if not (0 <= n <= @size) { fail CannotTakeBack { n, size: @size } }
+  if n == 0 { return }
+
+  kept = @size - n
+  if kept == 0 {
+    self = Axis(@limit)
+    return
+  }
+
+  var stretch = (@open.take() else panic("an axis with values has an open stretch")).close()
+  while stretch.first_index >= kept {
+    stretch = @closed.pop() else panic("the first stretch starts at index 0")
+  }
+
+  // Even a stretch that keeps all its values is reopened, since the value that closed it is gone.
+  count = kept - stretch.first_index
+  @open = stretch.reopened(count, @limit)
+  @size = kept
+  @last = stretch.value(count - 1)
+  @appended = proof_only(@appended[..kept])
 }
 
 // Returns the value at an index, or none if there's no such index.
