@@ -1,4 +1,5 @@
-import regularaxis { Axis, Break, CannotTakeBack, NotRising, Pause, Period }
+import regularaxis { Axis, Break, CannotTakeBack, Limit, NotRising, Pause, Period, Step }
+import ./model
 
 test "a recording is rescued from a wild stamp" {
   var axis = Axis.of([0, 10, 20, 30, 9_000_000], 0)
@@ -71,4 +72,89 @@ test "a stretch that a wild stamp closed goes on growing once that's taken back"
   axis.take_back(1)
   axis.append(40)
   expect axis.stretches().size == 1
+}
+
+fn outline(axis: Axis) -> List<(Int, Int, Step?, Int)> {
+  axis.stretches()
+    .map(each => (each.start, Int(each.size()), each.step(), each.largest_correction()))
+}
+
+// Checks it against the model, and against an axis that never had any other values.
+fn expect_just(axis: Axis, values: [Int], limit: Limit) {
+  expect axis.size == values.size and axis.last == values.last() and axis.limit == limit
+  expect axis.values() == values and axis.get(values.size) is none
+  expect axis.nearest(Int.max_value()) == model.nearest(values, Int.max_value())
+  expect axis.stretches().map(each => Int(each.first_index)) == model.first_indexes(values, limit)
+
+  fresh = Axis.of(values, limit)
+  expect outline(axis) == outline(fresh) and axis.breaks() == fresh.breaks()
+}
+
+fn expect_every_cut(values: [Int], limit: Limit) {
+  for kept in 0..=values.size {
+    var axis = Axis.of(values, limit)
+    axis.take_back(values.size - kept)
+    expect_just(axis, values[..kept], limit)
+
+    for value in values[kept..] { axis.append(value) }
+    expect_just(axis, values, limit)
+  }
+}
+
+test "every small list can be cut anywhere, and have its values appended again" {
+  limit = each(0..=2)
+  for values in model.small_lists(10) { expect_every_cut(values, limit) }
+}
+
+test "lists and limits at the ends of Int's range can be cut anywhere" {
+  limit = each(0, 1, 1 << 62, Int.max_value())
+  for values in model.extreme_lists() { expect_every_cut(values, limit) }
+}
+
+test "a recording can be cut anywhere" (seed: Int, limit: u8) {
+  expect_every_cut(model.recording(seed, 30), limit % 10)
+}
+
+type Change = append(Int) | append_run(u8, u8) | take_back(Int) | take_back_some(u8)
+
+test "any mix of appending and taking back agrees with a plain list" (
+  changes: List<Change>,
+  small: u8,
+) {
+  set_time_limit(120s)
+  limit = small % 4
+  var axis = Axis(limit), values = List<Int>()
+  for change in changes {
+    match change {
+      :append(value) => append_to_both(edit axis, edit values, value)
+      :append_run(count, spacing) => for k in 0..count % 12 {
+        value = (values.last() else 0).checked_add(Int(spacing % 20) + k * k % 3) else break
+        append_to_both(edit axis, edit values, value)
+      }
+      :take_back(n) => take_back_from_both(edit axis, edit values, n)
+      :take_back_some(n) => take_back_from_both(edit axis, edit values, Int(n) % (values.size + 2))
+    }
+
+    expect_just(axis, values, limit)
+  }
+}
+
+fn append_to_both(edit axis: Axis, edit values: List<Int>, value: Int) {
+  if values.last() is some(last) and value <= last {
+    expect axis.append(value) fails NotRising(refusal)
+      and refusal == NotRising { index: values.size, last, value }
+  } else {
+    axis.append(value)
+    values.push(value)
+  }
+}
+
+fn take_back_from_both(edit axis: Axis, edit values: List<Int>, n: Int) {
+  if n < 0 or n > values.size {
+    expect axis.take_back(n) fails CannotTakeBack(refusal)
+      and refusal == CannotTakeBack { n, size: values.size }
+  } else {
+    axis.take_back(n)
+    values.truncate(values.size - n)
+  }
 }
