@@ -229,7 +229,9 @@ internal fn OpenStretch.new(first_index: Size, start: Int, limit: Int) -> OpenSt
 
 // Adds a value that's above the last. Returns false, and changes nothing, if no step would keep
 // all the corrections within the limit.
-internal fn OpenStretch.extend(edit self, value: Int) -> Bool {
+//
+// It's inline because it has two callers, and a call would make each append about 3% slower.
+internal inline fn OpenStretch.extend(edit self, value: Int) -> Bool {
   proved require value > @stretch.given[@stretch.given.size - 1]
   proved require @stretch.given.size < Size.largest()
   claim never panics

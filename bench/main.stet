@@ -64,6 +64,12 @@ fn measure(kind: Kind, size: Int) {
     "{kind.name}: append {append}, get {get}, nearest {nearest}, listing {listed}, {axis.breaks().size} breaks"
   )
   measure_grid(axis, if kind == :fractional { Period(10_000_000, 441) } else { Period(1_000_000) })
+
+  axis.append(Int.max_value())
+  start = Clock.monotonic()
+  axis.take_back(1)
+  Console.print("  a wild stamp: taken back in {Clock.monotonic() - start}")
+  if axis.last != timestamp(kind, size - 1) { panic("the wrong value is last") }
 }
 
 fn measure_grid(axis: Axis, period: Period) {
