@@ -144,6 +144,30 @@ pub fn Axis.append(edit self, value: Int) fails NotRising {
 // It costs about as much as appending again the kept values of the stretch that's then the last,
 // however small `n` is. So take back several values in one call, and not one at a time.
 pub fn Axis.take_back(edit self, n: Int) fails CannotTakeBack {
+  claim never panics
+  claim fails == (n < 0 or n > old @size)
+  claim if fails CannotTakeBack(refusal) { refusal.n == n and refusal.size == @size }
+  claim if fails or n == 0 { identical(self, old self) }
+  claim if succeeds {
+    @appended == (old @appended)[..old @size - n] and @limit == old @limit
+  }
+
+  // No value that's kept is changed or moved, and none that was taken back can still be read.
+  claim if succeeds {
+    every index: Int {
+      @get(index) == if index < old @size - n { (old self).get(index) } else { none }
+    }
+  }
+
+  // The stretches that end before the newest kept value stay as they were.
+  claim every i, stretch in old @closed {
+    if stretch.end() < @size { i < @closed.size and identical(@closed[i], stretch) }
+  }
+
+  // Its work on values depends only on how many are kept after those stretches.
+  claim OpenStretch.extend.calls.size <= @open_size()
+  claim Stretch.value.calls.size <= @open_size() * (281 + 9 * halvings(@open_size()))
+
   if not (0 <= n <= @size) { fail CannotTakeBack { n, size: @size } }
   if n == 0 { return }
 
@@ -155,6 +179,12 @@ pub fn Axis.take_back(edit self, n: Int) fails CannotTakeBack {
 
   var stretch = (@open.take() else panic("an axis with values has an open stretch")).close()
   while stretch.first_index >= kept {
+    invariant identical(@closed, (old @closed)[..@closed.size])
+    invariant stretch.first_index == end_of(@closed, @closed.size) and kept <= stretch.end()
+    invariant stretch.is_part_of(@appended) and stretch.is_sound(@limit)
+    invariant every i in @closed.size..(old @closed).size { (old @closed)[i].end() >= kept }
+    decreases @closed.size
+
     stretch = @closed.pop() else panic("the first stretch starts at index 0")
   }
 
@@ -276,6 +306,9 @@ spec fn revisited(before: OpenStretch?, after: OpenStretch?) -> Int {
   later = after else return 0
   if later.stretch.took_a_pass(earlier.stretch) { later.stretch.given.size } else { 0 }
 }
+
+// How many values the last stretch has.
+spec fn Axis.open_size(self) -> Int { @size - end_of(@closed, @closed.size) }
 
 // The index that follows the first `count` of these stretches.
 spec fn end_of(run: [Stretch], count: Int) -> Int {

@@ -313,9 +313,23 @@ internal fn OpenStretch.close(take self) -> Stretch {
 // aren't stored, and can't be told from those that are left, so it's grown again from its start.
 internal fn Stretch.reopened(self, count: Size, limit: Int) -> OpenStretch {
   proved require 1 <= count <= @given.size, @is_sound(limit)
+  claim never panics
+  claim OpenStretch.extend.calls.size < count
+  claim Stretch.value.calls.size < count * (281 + 9 * halvings(count))
+  claim result.stretch.given == @given[..count]
+  claim result.stretch.first_index == @first_index and result.limit == limit
 
+  spec most_refits = 280 + 9 * halvings(count)
   var open = OpenStretch(@first_index, @start, limit)
   for position in 1..count {
+    invariant Stretch.value.calls.size < position + open.refits * count
+    invariant open.refits <= most_refits
+      and Stretch.value.calls.size < position + most_refits * count
+    invariant open.stretch.given == @given[..position]
+    invariant open.stretch.first_index == @first_index and open.limit == limit
+
+    proof halvings_are_monotonic(position + 1, count)
+    prove fits(open.stretch.given + [@given[position]], @current_step.ratio(), limit)
     if not open.extend(@value(position)) { panic("a stretch's own step fits its first values") }
   }
 
