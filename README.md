@@ -33,6 +33,7 @@ demo/main.stet is a longer example.
 |-|-|
 | `Axis(limit)`, `Axis.of(values, limit)` | Makes an axis that's empty, or has these values. |
 | `append(value)` | Adds any Int that's above the last. Otherwise it fails with `NotRising`. |
+| `take_back(n)` | Removes the newest n values. If n is negative or over the size, it fails with `CannotTakeBack`. |
 | `size`, `last`, `limit` | How many values there are, the last of them, and the limit. |
 | `get(index)` | The value at an index, or none. |
 | `nearest(target)` | The index of the nearest value, or none if there are no values. |
@@ -46,6 +47,39 @@ demo/main.stet is a longer example.
 
 A `View` borrows the axis and copies nothing. It has `size`, `get`, `nearest`, `count_below`,
 `slice`, `every_nth`, `values` and `grid`, all in its own indexes. `view()` views the whole axis.
+
+## Taking values back
+One wild stamp would spoil a live recording, since no true stamp after it is above the last. Take it
+back, and the axis is as if it had never been appended.
+
+```stet
+import lab/regularaxis { Axis }
+
+fn main() {
+  var axis = Axis.of([0, 10, 20, 30, 9_000_000], limit: 0)  // The last stamp is corrupt.
+  axis.append(40) catch refusal {
+    Console.print("{refusal}")  // 40 can't go at index 5, since it isn't above 9000000
+  }
+
+  axis.take_back(1)
+  for time in [40, 50] { axis.append(time) }
+  Console.print("{axis.values()}")  // [0, 10, 20, 30, 40, 50]
+}
+```
+
+The older values keep their indexes, and the next value only has to be above the newest that's kept.
+A `CannotTakeBack` gives `n` and the `size`, and changes nothing. Views, grids and the list of
+stretches borrow the axis, so make new ones afterward.
+
+**Taking back costs about as much as appending the last stretch again,** however small n is. That's
+the stretch with the newest kept value, and only its kept values count. At 50 ns each, it's 50 µs
+for a thousand, but half a second if ten million values are all in one stretch. So take back several
+values in one call, and not one at a time. Earlier stretches aren't touched, and later ones are just
+freed. Taking back 0 values costs nothing.
+
+An axis stores nothing extra for this. During the call, that one stretch's old corrections are held
+beside its new ones. The list of stretches keeps its room for later appends, unless you take back
+every value.
 
 ## Counting lost samples
 Breaks can't say how many samples were lost, but a grid can, given the instrument's period. It has
@@ -93,7 +127,7 @@ axis's limit makes no difference. If the speed changes, make a grid from a slice
 | `get(slot)` | A slot's `time` and its `kind`, `:filled(index)` or `:lost`, or none if it's out of range. |
 | `nearest(target)` | The slot whose time is nearest, lost or not, or none if there are no slots. |
 
-A `Grid` borrows the axis as a view does, so make a new one after you append.
+A `Grid` borrows the axis as a view does, so make a new one after you append or take back.
 
 ## Choosing the limit
 If values stray by up to j each way from their true times, use a limit of 2j, since a stretch's
@@ -137,12 +171,21 @@ the four axes above, that took 1 µs, 1 µs, 3 ms and 2 s. Its lookups are binar
 All of this holds for any values and any limit.
 
 **Values and lookups**
-- Every value reads back exactly as it was appended, whatever is appended later.
-- A value is refused just when it isn't above all the others, and then nothing changes. The refusal
-  names that value, the last one and the index. `Axis.of` names the first value that doesn't rise.
+- Every value that's kept reads back exactly as it was appended, at the same index, whatever is
+  taken back or appended later.
+- A value is refused just when it isn't above all those that are kept, and then nothing changes. The
+  refusal names that value, the last one and the index. `Axis.of` names the first value that doesn't
+  rise.
 - `nearest` gives the index of the nearest value, and the earlier one of a tie, on an axis or a
   view. `count_below` is exact.
 - A slice or every nth entry has just the values that it would in a plain list.
+
+**Taking back**
+- It's refused just when n is negative or more than the size, and then nothing changes. The refusal
+  gives n and the size. Taking back 0 changes nothing either.
+- Otherwise just the newest n values go, and the limit stays. Everything else in this section then
+  holds of the values that are kept.
+- The stretches before the one that has the newest kept value stay as they were.
 
 **Stretches**
 - The stretches cover the values in order, and no correction is larger than the limit.
@@ -189,7 +232,10 @@ writes. They don't cover its other work, such as the search among the stretches,
   corrections, or needs wider ones. Then it makes at most one read and 8 writes for each value in
   that stretch. Choosing a step takes at most 128 terms of a continued fraction.
 - While a stretch has corrections, its step changes at most 280 times, plus 9 for each bit in its
-  size. Between two changes, its corrections get wider at most 6 times.
+  size. Between two changes, its corrections get wider at most 6 times. Taking back grows the last
+  stretch again, and starts these counts again.
+- `take_back` appends again at most the kept values of the stretch that's then the last. For each of
+  those, it makes at most 281 reads, plus 9 for each bit in their number, and it makes no others.
 - Corrections are stored in just the bits given above, rounded up to a whole word.
 
 ## What's checked as it runs
@@ -208,7 +254,12 @@ A limit that's negative, or an `n` below 1 for `every_nth`, panics at the call.
 - A grid's memory, that making one passes over steady stretches, and that no lookup walks through
   the dropouts. test/large_grids.stet tries those on millions of values, within a cap on memory and
   a loose one on time.
+- That after taking back, the steps and breaks are the very same as in an axis that never had those
+  values.
+- The time and memory that taking back takes. test/large_take_back.stet takes back a million values
+  from a million stretches, and rescues a stretch of ten million, within the same kinds of cap.
 - Which dropout a `TooManySlots` names, and the text that a step or a refusal is shown as.
 
 The tests also compare stretches, breaks, lookups, views and grids with slow, plain versions in
-tests/model.tests. The lemmas are in proofs/.
+tests/model.tests, and any mix of appending and taking back with a plain list. The lemmas are in
+proofs/.
