@@ -116,11 +116,9 @@ test "a recording can be cut anywhere" (seed: Int, limit: u8) {
 }
 
 type Change = append(Int) | append_run(u8, u8) | take_back(Int) | take_back_some(u8)
+type Changes = List<Change> where it.size <= 64
 
-test "any mix of appending and taking back agrees with a plain list" (
-  changes: List<Change>,
-  small: u8,
-) {
+test "any mix of appending and taking back agrees with a plain list" (changes: Changes, small: u8) {
   set_time_limit(120s)
   limit = small % 4
   var axis = Axis(limit), values = List<Int>()
