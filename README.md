@@ -188,22 +188,29 @@ All of this holds for any values and any limit.
 - The stretches before the one that has the newest kept value stay as they were.
 
 **Stretches**
-- The stretches cover the values in order, and no correction is larger than the limit.
+- The stretches cover the values in order, and no correction is larger than the limit. A correction
+  is how far a value is from the start plus so many steps, rounded to a whole number.
 - A stretch is closed only when no fraction at all, as a step from its start, would keep its values
   and the next one within the limit.
 - Its `size()` is exact, it has a `step()` just when it has two or more values, and its
-  `largest_correction()` is exactly how far they stray from that step.
+  `largest_correction()` is exact for that step.
 - Its step is in lowest terms. If some steps need no corrections, it has none, and its step is the
   one of those with the smallest denominator.
+
+It isn't proved that the step is near the true rate. With a limit far above the jitter, it may not
+be, so check a step before you use it as a grid's period.
 
 **Breaks**
 - There's one break at the start of each stretch after the first. Its kind, and its pause's two
   ends, follow the rule above, with the rates that NOTES.md defines.
-- The stretches on its two sides bear that out, where they have three or more values. Each interval
-  in a gap is longer than some interval in each of them, by more than twice the limit. If the
-  interval at a break is that much longer than every interval in both, the break is a gap.
-- If such a stretch could come from a steady clock with jitter of half the limit, each interval in a
-  gap beside it is longer than that clock and its jitter could give.
+- A gap is longer than the shortest interval in the stretch on either side, by more than twice the
+  limit. If that stretch could come from a steady clock with jitter of half the limit, the gap is
+  also longer than any interval that such a clock could give.
+- If the interval at a break is longer than every interval in both stretches, by more than twice the
+  limit, the break is a gap.
+
+Those comparisons count only stretches of three or more values. It isn't proved that every dropout
+gives a gap, or that every gap lost a sample. For that, use a grid.
 
 **Grids**, for any period, on an axis or a view
 - A period is refused just when it or its denominator is below 1, and a grid just when it would have
@@ -213,30 +220,36 @@ All of this holds for any values and any limit.
 - Every value has exactly one slot, which gives back its index and value. Every other slot is lost
   and in exactly one dropout. Slot times strictly rise.
 - `nearest` gives the slot whose time is nearest, and the earlier one of a tie.
-- A grid of more values agrees with the old one on all its slots, dropouts and crowded values.
+- After you append, a new grid with the same period agrees with the old one on all its slots,
+  dropouts and crowded values.
 - If the period is true and stamps stray by under a quarter of it, each value's slot is its sample's
-  number, counted from the first value's. So `lost` is exact, and no value is crowded.
+  number, counted from the first value's. So no value is crowded, and `lost` is exactly how many
+  samples were lost between the first value and the last.
 
 **Every call returns.** None overflows, panics or runs forever. That leaves out running out of
-memory, and appending to an axis that already has 2^56 values, which panics.
+memory, appending to an axis that already has 2^56 values, and the two bad arguments under "What's
+checked as it runs".
 
 **Costs.** These count the values that a call reads from stretches, and the corrections that it
 writes. They don't cover its other work, such as the search among the stretches, or its time.
 - Making a view reads no values. Neither that nor a lookup allocates.
-- `get` reads at most one value. `nearest` reads at most two more than `count_below` may.
+- `get` reads at most one value. `count_below` reads at most as many as there are bits in twice the
+  limit, and `nearest` at most two more than that.
 - A grid's `get` and `nearest` keep to the same bounds, and `slot_of` reads no values. None of the
   three allocates.
-- `count_below` searches one stretch. It reads no values if that has no corrections, and at most one
-  if they're within half a step. It never reads more than the number of bits in twice the limit.
+- An axis's `count_below` searches one stretch. That search reads no values if the stretch has no
+  corrections, and at most one if they're within half a step.
 - `append` reads no values and writes one correction, unless it changes the step of a stretch with
   corrections, or needs wider ones. Then it makes at most one read and 8 writes for each value in
   that stretch. Choosing a step takes at most 128 terms of a continued fraction.
 - While a stretch has corrections, its step changes at most 280 times, plus 9 for each bit in its
   size. Between two changes, its corrections get wider at most 6 times. Taking back grows the last
   stretch again, and starts these counts again.
-- `take_back` appends again at most the kept values of the stretch that's then the last. For each of
-  those, it makes at most 281 reads, plus 9 for each bit in their number, and it makes no others.
-- Corrections are stored in just the bits given above, rounded up to a whole word.
+- `take_back` goes over only the kept values of the stretch that's then the last. If there's just
+  one stretch, that's the whole axis. For each of those values it makes at most 281 reads, plus 9
+  for each bit in their count.
+- Corrections are stored in just the bits given above, rounded up to a whole word. That doesn't
+  count the spare room that their list keeps for later appends.
 
 ## What's checked as it runs
 A limit that's negative, or an `n` below 1 for `every_nth`, panics at the call.
@@ -244,10 +257,13 @@ A limit that's negative, or an `n` below 1 for `every_nth`, panics at the call.
 ## What's only tested
 - That a limit of 2j keeps values with jitter of j in one stretch, and that in such data dropouts
   come out as gaps and changes of speed as new rates. The exceptions are dropouts that look like a
-  slower rate, because they're evenly spaced, among the last few values or right beside a slower
-  stretch, and a slowdown that's too short to show its rate.
-- That a step with corrections stays near the true rate, and that it changes less often than the
-  proof allows, even for values that are chosen to rule it out.
+  slower rate, because they're evenly spaced, among the last few values or beside a slower stretch,
+  and a slowdown that's too short to show its rate. A slower stretch can hide a whole run of closely
+  spaced dropouts beside it.
+- That a step with corrections stays near the true rate, on a few examples. REVIEWS.md has one with
+  a generous limit where it doesn't.
+- That the step changes less often than the proof allows, even for values that are chosen to rule it
+  out.
 - The time and memory that a whole axis takes, and so that the search among stretches is quick.
   test/large.stet builds and reads axes of up to ten million values, within a cap on memory and a
   loose one on time. The figures in the table above were only measured.
