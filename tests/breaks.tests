@@ -69,6 +69,48 @@ test "the last break is judged by the values so far" {
   expect breaks([0, 10, 12]) == [new_rate(2)]
 }
 
+test "coming up to speed gives new rates, and a dropout on the way is still a gap" {
+  values: List<Int> = [0, 1060, 2110, 3150, 4180, 5200, 6210, 7210, 8210, 9210]
+  expect breaks(values, 2) == [new_rate(2), new_rate(4), new_rate(6)]
+  expect breaks(values.filter(value => value != 3150), 2)
+    == [new_rate(2), gap(4, 2110, 4180), new_rate(6)]
+}
+
+test "slowing down gives new rates, which stay so as values are appended" {
+  values: List<Int> = [0, 1000, 2000, 3000, 4020, 5060, 6120, 7200]
+  so_far: List<Break> = [new_rate(4), new_rate(6), new_rate(8)]
+  expect breaks(values + [8300], 2) == so_far
+  expect breaks(values + [8300, 9420], 2) == so_far
+  expect breaks(values + [8300, 9420, 10_560], 2) == so_far + [new_rate(10)]
+  expect breaks(values + [8260, 9300, 10_320, 11_320, 12_320, 13_320], 2) == so_far + [new_rate(10)]
+}
+
+test "a pause is over one and a half times the latest interval that wasn't one" {
+  expect breaks([0, 10, 20, 35]) == [new_rate(3)]
+  expect breaks([0, 10, 20, 36]) == [gap(3, 20, 36)]
+  expect breaks([0, 10, 20, 32, 40, 50, 60]) == [new_rate(3), new_rate(5)]
+  expect breaks([0, 10, 20, 50, 90, 120, 170, 200, 210, 220])
+    == [gap(3, 20, 50), gap(5, 50, 120), gap(7, 120, 200)]
+}
+
+test "it needn't be, between two stretches of three or more values" {
+  expect breaks([0, 10, 20, 33, 43, 53]) == [gap(3, 20, 33)]
+  expect breaks([0, 10, 20, 33, 43]) == [new_rate(3)]
+}
+
+test "the first interval is compared with the second" {
+  expect breaks([0, 30, 50, 60, 70, 80]) == [new_rate(2)]
+  expect breaks([0, 20, 50, 60, 70, 80]) == [new_rate(2)]
+
+  // The second interval then has nothing to be longer than, so it's no pause.
+  expect breaks([0, 31, 51, 61, 71, 81]) == [gap(2, 0, 31)]
+}
+
+test "a dropout at the very start doesn't turn the change of speed after it into gaps" {
+  expect breaks([0, 2130, 3180, 4220, 5250, 6270, 7280, 8280, 9280, 10_280], 2)
+    == [gap(2, 0, 2130), new_rate(4), new_rate(6)]
+}
+
 // Samples are 1000 apart, give or take 20. The dropouts differ in length from one to the next,
 // since evenly spaced ones can't be told from a slower rate.
 test "with jitter, every break is a gap and every dropout is in one" (seed: Int) {
