@@ -36,6 +36,14 @@ pub fn Axis.breaks(self) -> List<Break> {
     the_rule_allows_for_jitter(found.kind, @stretches(), i + 1, @limit)
   }
 
+  // A gradual change of speed isn't missing time. Only a slip between two steady stretches is a gap
+  // without any sudden rise in the intervals.
+  claim if changes_gradually(@appended) {
+    every i, found in result {
+      found.kind is :new_rate or are_both_steady(@stretches(), i + 1)
+    }
+  }
+
   all = @stretches()
   spacings = List.filled_by(all.size, i => steady_spacing(all[i], is_last: i == all.size - 1))
   before = carried_forward(spacings)
@@ -132,6 +140,19 @@ spec fn follows_the_rule(kind: BreakKind, all: [read Stretch], i: Int, limit: In
       and pause.from == (if is_long_inside { before_last } else { last })
       and pause.to == (if is_long_at_break { all[i].start } else { last })
   }
+}
+
+spec fn are_both_steady(all: [read Stretch], i: Int) -> Bool {
+  0 < i < all.size and all[i - 1].given.size >= 3 and all[i].given.size >= 3
+}
+
+// Whether no interval is over one and a half times the one before it, nor the first over one and a
+// half times the second.
+spec fn changes_gradually(values: [Int]) -> Bool {
+  (values.size < 3 or 2 * (values[1] - values[0]) <= 3 * (values[2] - values[1]))
+    and every k in 2..values.size {
+      2 * (values[k] - values[k - 1]) <= 3 * (values[k - 1] - values[k - 2])
+    }
 }
 
 // Whether the values on the two sides of a break bear out its kind. This compares only their own

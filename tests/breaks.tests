@@ -183,6 +183,25 @@ test "if no sample is lost there's no gap, however the speed changes" (seed: Int
   expect breaks(values, 2 * jitter).filter(found => found.kind is :gap(_)) == []
 }
 
+// The interval changes at every sample, by too much for three values to share a stretch, and may
+// turn around. Each dropout has a normal interval on each side.
+test "while the speed keeps changing, the gaps are just the dropouts" (seed: Int) {
+  var rng = random.new(seed), values: List<Int> = [0], dropouts = List<(Int, Int)>()
+  jitter = rng.below(10)
+  var time = 0, step = rng.between(100_000, 110_000), direction = each(-1, 1)
+  loses_samples = each(false, true)
+  for index in 1..60 {
+    if rng.chance(0.1) { direction = -direction }
+    step += direction * rng.between(200, 500)
+    is_lost = loses_samples and index % 3 == 0 and rng.chance(0.3)
+    time += step * if is_lost { rng.between(2, 5) } else { 1 }
+    values.push(time + rng.between(-jitter, jitter))
+    if is_lost { dropouts.push((values[index - 1], values[index])) }
+  }
+
+  expect breaks(values, 2 * jitter).filter_map(found => ends(found)) == dropouts
+}
+
 fn ends(found: Break) -> (Int, Int)? {
   if found.kind is :gap(pause) { (pause.from, pause.to) } else { none }
 }

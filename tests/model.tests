@@ -38,16 +38,19 @@ pub fn pauses(values: [Int], limit: Int) -> List<(Int, Int)?> {
   firsts = first_indexes(values, limit)
   runs =
     List.filled_by(firsts.size, i => copy values[firsts[i]..(firsts.get(i + 1) else values.size)])
-  var found = List<(Int, Int)?>()
-  for i in 1..runs.size {
-    // These intervals are named by the index of the value that ends them.
-    at = firsts[i]
-    intervals: List<Int> = if runs[i - 1].size == 2 { [at - 1, at] } else { [at] }
-    long = intervals.filter(end => {
-      rates_around(runs, i)
-        .all(rate => i128(values[end]) - values[end - 1] - rate > 2 * i128(limit))
-    })
 
+  // An interval is named by the index of the value that ends it.
+  var found = List<(Int, Int)?>(), paused = List<Int>()
+  for i in 1..runs.size {
+    at = firsts[i]
+    ends: List<Int> = if runs[i - 1].size == 2 { [at - 1, at] } else { [at] }
+    is_exempt = runs[i - 1].size >= 3 and runs[i].size >= 3
+    for end in ends {
+      is_long = rates_around(runs, i).all(rate => interval(values, end) - rate > 2 * i128(limit))
+      if is_long and (is_exempt or is_sudden(values, end, paused)) { paused.push(end) }
+    }
+
+    long = ends.filter(end => paused.has(end))
     if long.is_empty() {
       found.push(none)
     } else {
@@ -56,6 +59,20 @@ pub fn pauses(values: [Int], limit: Int) -> List<(Int, Int)?> {
   }
 
   found
+}
+
+fn interval(values: [Int], end: Int) -> i128 { i128(values[end]) - values[end - 1] }
+
+// Whether an interval is more than one and a half times the latest earlier one that wasn't a pause.
+// The first is compared with the second.
+fn is_sudden(values: [Int], end: Int, paused: [Int]) -> Bool {
+  others: List<Int> = if end == 1 {
+    [2]
+  } else {
+    List.filled_by(end - 1, i => i + 1).filter(i => not paused.has(i))
+  }
+
+  others.last() is some(other) and 2 * interval(values, end) > 3 * interval(values, other)
 }
 
 // The rates on the two sides of the break that comes before run i.
