@@ -1,7 +1,10 @@
 # Notes
 
 ## Open questions about the spec
-None.
+- If the axis's first interval is a pause, the second has no earlier interval that wasn't one, and
+  the rule for pauses doesn't say what it's compared with. It's taken not to be a pause, so 0, 50,
+  70, 80, 90, 100 has a gap from 0 to 50 only. Otherwise one early dropout would turn a whole gradual
+  change of speed after it into gaps.
 
 ## Rules that must always hold
 1. Every value that I keep reads back exactly as I appended it, at the same index, whatever I take
@@ -13,7 +16,7 @@ None.
 5. A value that isn't above the newest one that's kept is refused, and changes nothing. Any other is
    accepted, even one that I took back.
 6. A slice, or every nth entry, has just the values that it would have in a plain list.
-7. Every break is listed, and one that's called a gap really has a pause in it.
+7. Every break is listed, and a gap takes in only intervals that are pauses, by the rule below.
 8. In a grid, every value has exactly one slot, which gives back its index and value. Every other
    slot is lost and in exactly one dropout. Slot times strictly rise.
 9. A grid depends only on the values and the period, never on the limit or where stretches end.
@@ -27,10 +30,13 @@ None.
 - A correction is measured from the start plus so many steps, rounded to the nearest whole number,
   with halves going up. So 0, 33, 67, 100 needs no corrections, and a slip of 1 can be taken for
   rounding, even with a limit of 0.
-- A break is a gap if time is missing there, whatever the rate does. Any other break is a new rate,
-  even a single value that came early.
-- To count as a gap, a pause has to be longer than the rates by more than twice the limit. Values
-  that slip late by less than that give a new rate, if they give a break at all.
+- A break is a gap if it has a pause, whatever the rate does. Any other break is a new rate, even a
+  single value that came early.
+- A pause is longer than the rates by more than twice the limit. Values that slip late by less than
+  that give a new rate, if they give a break at all.
+- A pause is also more than one and a half times the latest earlier interval that wasn't a pause.
+  The axis's first interval is compared with its second. The interval between two stretches that
+  each have three or more values is exempt from this.
 - The last two values count as a rate, so that a slowdown shows early. A dropout between them hides
   itself and the dropouts just before it from the breaks: 0, 10, 20, 50, 90, 120, 170, 200, 100000
   has three new rates and no gap, until more values come.

@@ -139,11 +139,21 @@ dropout may be held as corrections or pass for a fractional step, and then it's 
 isn't listed at all. So even with a limit of 0, a counter that goes up by 1 can skip a number with
 no break.
 
-A break is a **gap** if the values there are further apart than the rates on both sides would put
-them, by more than twice the limit. Any other break is a **new rate**. Two dropouts in quick
-succession may be listed as one gap, with a lone value inside it. And one stray stamp can make a
-break that's called a gap, though nothing was lost: with a limit of 0, the values 0, 10, 20, 32, 40,
-50, 60 have a gap from 20 to 32. To count losses, use a grid.
+## Gaps and new rates
+A break is a **gap** if it has a pause, and otherwise a **new rate**. A pause is an interval that's
+- longer than the rates on both sides of the break, by more than twice the limit, and
+- more than one and a half times the latest earlier interval that wasn't a pause. The axis's first
+  interval is compared with its second. The interval between two stretches that each have three or
+  more values is exempt from this second test.
+
+So a gradual change of speed gives new rates. Two dropouts in quick succession may be listed as one
+gap, with a lone value inside it.
+
+The values can't always settle what happened, so to count losses, use a grid. With a limit of 0:
+- The top of a sharp slowdown can pass for a gap. The values 0, 10, 20, 34, 56, 70, 80, 90 have one
+  from 34 to 56.
+- So can one stray stamp. The values 0, 10, 20, 26, 40, 50, 60 have a gap from 26 to 40.
+- Two dropouts at the very start can pass for a new rate, as in 0, 20, 50, 60, 70, 80.
 
 ## Speed and memory
 A stretch takes about 100 bytes. If it has corrections, they take 2 bits a value up to ±1, 4 bits up
@@ -203,13 +213,15 @@ be, so check a step before you use it as a grid's period.
 **Breaks**
 - There's one break at the start of each stretch after the first. Its kind, and its pause's two
   ends, follow the rule above, with the rates that NOTES.md defines.
+- If no interval is over one and a half times the one before it, nor the first over one and a half
+  times the second, a gap can only be between two stretches of three or more values.
 - A gap is longer than the shortest interval in the stretch on either side, by more than twice the
   limit. If that stretch could come from a steady clock with jitter of half the limit, the gap is
   also longer than any interval that such a clock could give.
 - If the interval at a break is longer than every interval in both stretches, by more than twice the
   limit, the break is a gap.
 
-Those comparisons count only stretches of three or more values. It isn't proved that every dropout
+The last two count only stretches of three or more values. It isn't proved that every dropout
 gives a gap, or that every gap lost a sample. For that, use a grid.
 
 **Grids**, for any period, on an axis or a view
@@ -257,9 +269,9 @@ A limit that's negative, or an `n` below 1 for `every_nth`, panics at the call.
 ## What's only tested
 - That a limit of 2j keeps values with jitter of j in one stretch, and that in such data dropouts
   come out as gaps and changes of speed as new rates. The exceptions are dropouts that look like a
-  slower rate, because they're evenly spaced, among the last few values or beside a slower stretch,
-  and a slowdown that's too short to show its rate. A slower stretch can hide a whole run of closely
-  spaced dropouts beside it.
+  slower rate, because they're evenly spaced, among the first or last few values or beside a slower
+  stretch, and a sharp slowdown that's too short to show its rate. A slower stretch can hide a whole
+  run of closely spaced dropouts beside it.
 - That a step with corrections stays near the true rate, on a few examples. REVIEWS.md has one with
   a generous limit where it doesn't.
 - That the step changes less often than the proof allows, even for values that are chosen to rule it

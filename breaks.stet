@@ -12,9 +12,12 @@ pub data Pause { from: Int, to: Int }
 
 // Lists the breaks in order, so break i is between stretches i and i + 1.
 //
-// A break is a gap if the values there are further apart than the rates on both sides would put
-// them, by more than twice the limit, since each of the two may be off by the limit. Otherwise it's
-// a new rate. The latest breaks may change their kind as more values show what rate follows them.
+// A break is a gap if it has a pause, and otherwise a new rate. A pause is longer than the rates on
+// both sides by more than twice the limit, since each of its two values may be off by the limit.
+// Unless it's between two stretches of three or more values, it's also over one and a half times
+// the latest earlier interval that wasn't a pause. The first interval is compared with the second.
+//
+// The latest breaks may change their kind as more values show what rate follows them.
 pub fn Axis.breaks(self) -> List<Break> {
   claim never panics
   claim result.size == max(0, @stretches().size - 1)
@@ -42,6 +45,8 @@ pub fn Axis.breaks(self) -> List<Break> {
     every i, found in result {
       found.kind is :new_rate or are_both_steady(@stretches(), i + 1)
     }
+  } by {
+    a_gradual_change_has_no_pause(@appended, @stretches(), @stretches().size - 1, @limit)
   }
 
   all = @stretches()
@@ -51,14 +56,15 @@ pub fn Axis.breaks(self) -> List<Break> {
 
   proof carried_spacings_are_the_rates(all, spacings, before, after)
 
-  var found = List<Break>()
+  var found = List<Break>(), normal: i128? = none
   for i in 1..all.size {
-    invariant found.size == i - 1
+    invariant found.size == i - 1 and stands_for(normal, normal_up_to(all, i - 1, @limit))
+    invariant i == 1 or normal is not none
     invariant every j, each in found { follows_the_rule(each.kind, all, j + 1, @limit) }
 
     // With no steady stretch anywhere, the two values before the break are all there is to go by.
     usual = larger(before[i - 1], after[i]) else mean_spacing(all[i - 1])
-    kind = break_kind(all[i - 1], all[i].start, longest_usual: usual + 2 * i128(@limit))
+    kind = break_kind(all[i - 1], all[i], usual + 2 * i128(@limit), edit normal)
     prove usual == usual_spacing(all, i)
     prove follows_the_rule(kind, all, i, @limit)
     found.push(Break { index: all[i].first_index, kind })
@@ -69,17 +75,38 @@ pub fn Axis.breaks(self) -> List<Break> {
 
 // Any two values fit a stretch, so a lone value between two dropouts is paired with the one after
 // the second dropout. That pause is then inside the pair, and it's reported at the pair's end.
-fn break_kind(earlier: Stretch, next: Int, longest_usual: i128) -> BreakKind {
+//
+// `normal` is the latest interval that wasn't a pause, and is carried from each break to the next.
+fn break_kind(
+  earlier: Stretch,
+  later: Stretch,
+  longest_usual: i128,
+  edit normal: i128?,
+) -> BreakKind {
   last = earlier.value(earlier.size() - 1)
-  pauses_inside = earlier.size() == 2 and i128(last) - earlier.start > longest_usual
-  pauses_after = i128(next) - last > longest_usual
+  inside = i128(last) - earlier.value(earlier.size() - 2)
+  at_break = i128(later.start) - last
+
+  // The axis's first interval has none before it, so it's compared with the second.
+  pauses_inside =
+    earlier.size() == 2 and inside > longest_usual and is_sudden(inside, normal else at_break)
+  if not pauses_inside { normal = inside }
+
+  is_between_steady = earlier.size() > 2 and later.size() > 2
+  pauses_after = at_break > longest_usual
+    and (is_between_steady or (normal is some(latest) and is_sudden(at_break, latest)))
+  if not pauses_after { normal = at_break }
+
   if not pauses_inside and not pauses_after { return :new_rate }
 
   :gap(Pause {
     from: if pauses_inside { earlier.start } else { last },
-    to: if pauses_after { next } else { last },
+    to: if pauses_after { later.start } else { last },
   })
 }
+
+// Whether an interval is more than one and a half times a normal one.
+fn is_sudden(interval: i128, normal: i128) -> Bool { 2 * interval > 3 * normal }
 
 // A stretch's spacing, if it's evidence of a rate. A pair isn't, once a third value has missed it.
 fn steady_spacing(stretch: Stretch, is_last: Bool) -> i128? {
@@ -124,22 +151,51 @@ fn larger(a: i128?, b: i128?) -> i128? {
 
 // The claims are written in terms of these definitions.
 
-// Whether this is the kind of the break that comes before stretch i. Its pause is made up of the
-// intervals that are too long, out of the one at the break and the one inside a pair before it.
+// Whether this is the kind of the break that comes before stretch i. A gap is made up of the
+// intervals that are pauses, out of the one at the break and the one inside a pair before it.
 spec fn follows_the_rule(kind: BreakKind, all: [read Stretch], i: Int, limit: Int) -> Bool {
   require 1 <= i < all.size, all[i - 1].given.size >= 2
 
   earlier = all[i - 1].given
   (before_last, last) = (earlier[earlier.size - 2], earlier[earlier.size - 1])
-  longest = usual_spacing(all, i) + 2 * limit
-  is_long_inside = earlier.size == 2 and last - before_last > longest
-  is_long_at_break = all[i].start - last > longest
+  found = judged(all, i, limit, normal_up_to(all, i - 1, limit))
   match kind {
-    :new_rate => not is_long_inside and not is_long_at_break
-    :gap(pause) => (is_long_inside or is_long_at_break)
-      and pause.from == (if is_long_inside { before_last } else { last })
-      and pause.to == (if is_long_at_break { all[i].start } else { last })
+    :new_rate => not found.pauses_inside and not found.pauses_at_break
+    :gap(pause) => (found.pauses_inside or found.pauses_at_break)
+      and pause.from == (if found.pauses_inside { before_last } else { last })
+      and pause.to == (if found.pauses_at_break { all[i].start } else { last })
   }
+}
+
+// Which of the two intervals that lead up to a stretch are pauses, and the latest interval so far
+// that isn't one.
+spec data Verdict { pauses_inside: Bool, pauses_at_break: Bool, normal: Int }
+
+// The verdict for stretch i, given the latest interval before those two that wasn't a pause.
+spec fn judged(all: [read Stretch], i: Int, limit: Int, normal: Int) -> Verdict {
+  require 1 <= i < all.size, all[i - 1].given.size >= 2
+
+  earlier = all[i - 1].given
+  inside = earlier[earlier.size - 1] - earlier[earlier.size - 2]
+  at_break = all[i].start - earlier[earlier.size - 1]
+  longest = usual_spacing(all, i) + 2 * limit
+  pauses_inside = earlier.size == 2
+    and inside > longest
+    and 2 * inside > 3 * (if i == 1 { at_break } else { normal })
+  latest = if pauses_inside { normal } else { inside }
+  pauses_at_break =
+    at_break > longest and (are_both_steady(all, i) or (latest > 0 and 2 * at_break > 3 * latest))
+  Verdict {
+    pauses_inside,
+    pauses_at_break,
+    normal: if pauses_at_break { latest } else { at_break },
+  }
+}
+
+// The latest interval up to the start of stretch i that wasn't a pause, or 0 if there's none.
+spec fn normal_up_to(all: [read Stretch], i: Int, limit: Int) -> Int {
+  if not (1 <= i < all.size and all[i - 1].given.size >= 2) { return 0 }
+  judged(all, i, limit, normal_up_to(all, i - 1, limit)).normal
 }
 
 spec fn are_both_steady(all: [read Stretch], i: Int) -> Bool {

@@ -67,6 +67,22 @@ proof fn the_rule_allows_for_jitter(kind: BreakKind, all: [read Stretch], i: Int
   tick_is_near_the_rate(later, inside, limit)
 }
 
+// With no pause so far, each interval is compared with the one just before it.
+proof fn a_gradual_change_has_no_pause(values: [Int], all: [read Stretch], last: Int, limit: Int) {
+  require last < all.size, changes_gradually(values), all.size == 0 or all[0].first_index == 0
+  require every i in 1..all.size {
+    all[i].first_index == all[i - 1].end() and all[i - 1].given.size >= 2
+  }
+
+  require every stretch in all { stretch.is_part_of(values) and stretch.is_sound(limit) }
+  claim every i in 1..=last {
+    found = judged(all, i, limit, normal_up_to(all, i - 1, limit))
+    not found.pauses_inside and (not found.pauses_at_break or are_both_steady(all, i))
+  }
+
+  if last >= 1 { a_gradual_change_has_no_pause(values, all, last - 1, limit) }
+}
+
 // Jitter in the first and last values can hide up to the limit from the mean spacing.
 proof fn tick_is_near_the_rate(values: [Int], interval: Int, limit: Int) {
   require limit >= 0

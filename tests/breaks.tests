@@ -106,19 +106,23 @@ test "the first interval is compared with the second" {
   expect breaks([0, 31, 51, 61, 71, 81]) == [gap(2, 0, 31)]
 }
 
+test "the top of a sharp slowdown can pass for a gap" {
+  expect breaks([0, 10, 20, 34, 56, 70, 80, 90]) == [new_rate(3), gap(5, 34, 56)]
+}
+
 test "a dropout at the very start doesn't turn the change of speed after it into gaps" {
   expect breaks([0, 2130, 3180, 4220, 5250, 6270, 7280, 8280, 9280, 10_280], 2)
     == [gap(2, 0, 2130), new_rate(4), new_rate(6)]
 }
 
 // Samples are 1000 apart, give or take 20. The dropouts differ in length from one to the next,
-// since evenly spaced ones can't be told from a slower rate.
+// since evenly spaced ones can't be told from a slower rate. Nor can two at the very start.
 test "with jitter, every break is a gap and every dropout is in one" (seed: Int) {
   var rng = random.new(seed), values = List<Int>(), tick = 0, lost = 0
   for index in 0..200 {
     values.push(1000 * tick + rng.between(-20, 20))
     tick += 1
-    if index < 195 and rng.chance(0.15) {
+    if index < 195 and not (index == 1 and lost == 1) and rng.chance(0.15) {
       lost += 1
       tick += lost
     }

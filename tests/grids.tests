@@ -192,8 +192,8 @@ test "stamps that stray by just a quarter can hide a loss" {
 }
 
 test "one stray stamp can make a gap among the breaks, though nothing was lost" {
-  axis = Axis.of([0, 10, 20, 32, 40, 50, 60], 0)
-  expect axis.breaks()[0].kind == :gap(Pause { from: 20, to: 32 })
+  axis = Axis.of([0, 10, 20, 26, 40, 50, 60], 0)
+  expect axis.breaks()[1].kind == :gap(Pause { from: 26, to: 40 })
   expect axis.grid(Period(10)).lost == 0
 }
 
