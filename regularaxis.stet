@@ -260,6 +260,9 @@ pub fn Axis.stretches(self) -> List<read Stretch> {
         or no_step_fits(stretch.given + [@appended[stretch.end()]], @limit))
   }
 
+  // However large the limit is, no correction is over ten times the jitter.
+  claim every stretch in result { stretch.is_near_every_clock() }
+
   var all = List<read Stretch>()
   for stretch in @closed { all.push(stretch) }
   if @open is some(open) {

@@ -427,6 +427,30 @@ internal spec fn Stretch.has_simplest_step(self) -> Bool {
   }
 }
 
+// A steady clock whose tick k is at `origin + k * period`, and how far stamps may stray from it
+// each way, which is at least 1. All three are multiplied by `scale`, so they can be any fractions.
+spec data SteadyClock { origin: Int, period: Int, jitter: Int, scale: Int }
+  where 1 <= scale <= jitter
+
+spec fn SteadyClock.could_give(self, values: [Int]) -> Bool {
+  every k in 0..values.size {
+    -@jitter <= values[k] * @scale - @origin - k * @period <= @jitter
+  }
+}
+
+// Whether this is at most ten times the jitter of any clock that could have given the values.
+spec fn is_within_ten_jitters(amount: Int, values: [Int]) -> Bool {
+  opaque
+
+  every clock: SteadyClock {
+    if clock.could_give(values) { amount * clock.scale <= 10 * clock.jitter }
+  }
+}
+
+internal spec fn Stretch.is_near_every_clock(self) -> Bool {
+  is_within_ten_jitters(@corrections.largest, @given)
+}
+
 spec fn Stretch.widenings(self) -> Int { @corrections.widenings() }
 
 // Whether it has corrections, and another step than it had before.

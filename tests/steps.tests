@@ -1,3 +1,4 @@
+import random
 import regularaxis { Axis, Period }
 
 // A period of 1000, with the first two stamps off by 200.
@@ -16,4 +17,26 @@ test "so a grid that's made from the step finds the lost samples" {
   axis = Axis.of(values, each(1_000_000, Int.max_value()))
   grid = axis.grid(Period.from_step(try axis.stretches()[0].step()))
   expect grid.size == 1000 and grid.lost == 10 and grid.crowded().is_empty()
+}
+
+// Stamps are often at the very edge of their jitter. They stay on one side of the clock for runs of
+// any length, from 1 up to about as many as there have been, so that many steps look right for a
+// while.
+test "with jitter of j, no correction is ever over 10j, whatever the limit" (seed: Int) {
+  var rng = random.new(seed)
+  jitter = rng.between(1, each(2, 1000))
+  var axis = Axis(each(3 * jitter, 10 * jitter + 1, 50 * jitter, Int.max_value()))
+  sevenths = 7 * (2 * jitter + 1) + rng.below(10_000)
+  var stray = 0, run_end = 0
+  for k in 0..300 {
+    if k == run_end {
+      stray = rng.between(-2 * jitter, 2 * jitter)
+      run_end += if rng.chance(0.5) { 1 } else { rng.between(1, k + 1) }
+    }
+
+    (least, most) = ((k * sevenths).ceil_div(7) - jitter, k * sevenths / 7 + jitter)
+    axis.append((k * sevenths / 7 + stray).clamp(least, most))
+    [only] = axis.stretches() else panic("the limit covers the jitter")
+    expect only.largest_correction() <= 10 * jitter
+  }
 }
