@@ -9,7 +9,8 @@
 ## Rules that must always hold
 1. Every value that I keep reads back exactly as I appended it, at the same index, whatever I take
    back or append later.
-2. No correction is larger than my limit.
+2. No correction is larger than my limit. If a stretch's values stray by at most j each way from one
+   steady clock, and j is at least 1, none is over 10j either, whatever the limit.
 3. A stretch is closed only when no step from its starting value keeps all its corrections within
    the limit.
 4. A lookup gives the index of the nearest value, and the earlier index if it's halfway between two.
@@ -43,7 +44,8 @@
 - A dropout that fits a stretch isn't a break. With a limit of 0, the counter 0, 1, 2, 3, 4, 6, 7,
   8, 9 is one stretch with a step of 10/9.
 - A stretch's step is one of those that fit, in lowest terms. If some need no corrections, it's the
-  one of those with the smallest denominator. Otherwise it may differ slightly from the true rate.
+  one of those with the smallest denominator. Otherwise it may differ from the true rate by as much
+  as rule 2 allows.
 - The last stretch's step, and the kinds of the latest breaks, may change as values are appended or
   taken back.
 - The rate on each side of a break is the mean spacing, rounded up, of the nearest stretch that has

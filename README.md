@@ -132,7 +132,9 @@ A `Grid` borrows the axis as a view does, so make a new one after you append or 
 ## Choosing the limit
 If values stray by up to j each way from their true times, use a limit of 2j, since a stretch's
 first value strays too. Cutting off a timestamp's fraction counts as straying. With a smaller limit,
-jitter causes breaks. With a much larger one, corrections may grow to fill it, and take more memory.
+jitter causes breaks. A much larger one doesn't let the step wander: if a stretch's values stray by
+at most j from one steady clock, and j is at least 1, no correction is over 10j. But it does let a
+dropout or a change of speed into the stretch, and those count as straying.
 
 For breaks to show dropouts, the step has to be at least five times the limit, plus 2. Otherwise a
 dropout may be held as corrections or pass for a fractional step, and then it's called a new rate or
@@ -206,9 +208,8 @@ All of this holds for any values and any limit.
   `largest_correction()` is exact for that step.
 - Its step is in lowest terms. If some steps need no corrections, it has none, and its step is the
   one of those with the smallest denominator.
-
-It isn't proved that the step is near the true rate. With a limit far above the jitter, it may not
-be, so check a step before you use it as a grid's period.
+- If its values all stray by at most j each way from one steady clock, and j is at least 1, no
+  correction is over 10j.
 
 **Breaks**
 - There's one break at the start of each stretch after the first. Its kind, and its pause's two
@@ -272,10 +273,8 @@ A limit that's negative, or an `n` below 1 for `every_nth`, panics at the call.
   slower rate, because they're evenly spaced, among the first or last few values or beside a slower
   stretch, and a sharp slowdown that's too short to show its rate. A slower stretch can hide a whole
   run of closely spaced dropouts beside it.
-- That a step with corrections stays near the true rate, on a few examples. REVIEWS.md has one with
-  a generous limit where it doesn't.
-- That the step changes less often than the proof allows, even for values that are chosen to rule it
-  out.
+- That the step changes less often than the proof allows, even for values that drift, or are chosen
+  to rule it out.
 - The time and memory that a whole axis takes, and so that the search among stretches is quick.
   test/large.stet builds and reads axes of up to ten million values, within a cap on memory and a
   loose one on time. The figures in the table above were only measured.

@@ -65,6 +65,7 @@ pub type Axis {
       and stretch.is_part_of(@appended)
       and stretch.is_sound(@limit)
       and stretch.has_simplest_step()
+      and stretch.is_near_every_clock()
       and stretch.given.size >= 2
       and stretch.end() < @size
       and no_step_fits(stretch.given + [@appended[stretch.end()]], @limit)

@@ -130,21 +130,24 @@ fn Stretch.new(first_index: Size, start: Int, step: Step) -> Stretch {
   }
 }
 
-fn Stretch.push(edit self, value: Int) {
+// Returns the value's correction.
+fn Stretch.push(edit self, value: Int) -> Int {
   spec correction = value - (old @start) - (old @current_step).ratio().rounded(old @given.size)
   proved require @given.size < Size.largest(), -(1 << 63) < correction < 1 << 63
   claim never panics
   claim @widenings() >= (old self).widenings()
   claim corrections.push_packed.calls.size
     <= if @widenings() > (old self).widenings() { @given.size } else { 1 }
-  claim @given == old @given + [value]
+  claim @given == old @given + [value] and result == correction
   claim @first_index == old @first_index
     and @start == old @start
     and @current_step == old @current_step
   claim @corrections.largest == max(old @corrections.largest, max(correction, -correction))
 
-  @corrections.push(Int(i128(value) - @start - @current_step.distance(@size())))
+  needed = Int(i128(value) - @start - @current_step.distance(@size()))
+  @corrections.push(needed)
   @given = proof_only(@given + [value])
+  needed
 }
 
 // The same values, with their corrections measured from another step.
@@ -165,7 +168,7 @@ fn Stretch.with_step(self, step: Step) -> Stretch {
   for position in 0..@size() {
     invariant corrections.push_packed.calls.size <= position + refitted.widenings() * @given.size
 
-    refitted.push(@value(position))
+    _ = refitted.push(@value(position))
   }
 
   refitted
@@ -182,7 +185,11 @@ internal type OpenStretch {
   exact: StepRange?,
   // The stretch's size when its corrections were last worked out again.
   refitted_at: Size,
-  // How often that has happened, and how many of those times it hadn't doubled. They're only for
+  // The latest position that needed no correction, to tell when the step has drifted. It's none
+  // once the limit is known to be at most ten times the jitter, since that keeps the step near
+  // enough.
+  on_step_at: Size?,
+  // How often it has been refitted, and how many of those times it hadn't doubled. They're only for
   // claims, and take no memory.
   refits: ProofOnly<Int> = proof_only(0),
   early_refits: ProofOnly<Int> = proof_only(0),
@@ -215,6 +222,16 @@ internal type OpenStretch {
   claim @allowed.largest_denominator() <= 2 * @stretch.given.size
   claim @exact is none or @refits == 0
 
+  // Either the step is watched for drift, or the limit does that job.
+  claim @stretch.is_near_every_clock()
+  claim if @on_step_at is some(position) {
+    @refitted_at <= position < @stretch.given.size
+      and @stretch.correction(position) == 0
+      and @early_refits == 0
+  } else {
+    is_within_ten_jitters(@limit, @stretch.given)
+  }
+
 internal fn OpenStretch.new(first_index: Size, start: Int, limit: Int) -> OpenStretch {
   proved require limit >= 0
   claim never panics
@@ -223,8 +240,17 @@ internal fn OpenStretch.new(first_index: Size, start: Int, limit: Int) -> OpenSt
   claim result.limit == limit and result.refits == 0
 
   var stretch = Stretch(first_index, start, steps.unit_step)
-  stretch.push(start)
-  OpenStretch { stretch, limit, allowed: steps.all_steps, exact: steps.all_steps, refitted_at: 0 }
+  _ = stretch.push(start)
+  proof ten_is_within_ten_jitters(stretch.given, 0)
+  proof ten_is_within_ten_jitters(stretch.given, limit)
+  OpenStretch {
+    stretch,
+    limit,
+    allowed: steps.all_steps,
+    exact: steps.all_steps,
+    refitted_at: 0,
+    on_step_at: if limit > 10 { 0 } else { none },  // Jitter counts as at least 1.
+  }
 }
 
 // Adds a value that's above the last. Returns false, and changes nothing, if no step would keep
@@ -286,9 +312,11 @@ internal inline fn OpenStretch.extend(edit self, value: Int) -> Bool {
     // All of these steps give the same values so far, so there's nothing to work out again.
     if not exact.has(@stretch.current_step) { @stretch.current_step = exact.simplest() }
     proof steps.a_new_range_is_around_its_steps(@allowed, @stretch.current_step)
-  } else if not @allowed.has(@stretch.current_step) {
+  } else if not @allowed.has(@stretch.current_step)
+      or has_drifted(@stretch, @on_step_at, @allowed, distance) {
     has_doubled = count >= 2 * @refitted_at
     step = next_step(@allowed, count, distance, has_doubled)
+    proof steps.a_new_range_has_not_shrunk(@allowed)
     proof steps.a_range_is_around_its_steps(@allowed, step, @early_refits)
     proof steps.a_range_seldom_shrinks(@allowed, count + 1, @early_refits)
     proof halvings_are_monotonic(@refitted_at, if has_doubled { count / 2 } else { count })
@@ -296,14 +324,43 @@ internal inline fn OpenStretch.extend(edit self, value: Int) -> Bool {
     @refitted_at = count
     @refits = proof_only(@refits + 1)
     @early_refits = proof_only(@early_refits + if has_doubled { 0 } else { 1 })
+
+    // A step that has to change so soon, or can't end at this value, shows that the limit is tight.
+    if not has_doubled or step.distance(count) != distance { @on_step_at = none }
   }
 
-  @stretch.push(value)
+  correction = @stretch.push(value)
+  if @on_step_at is not none and correction == 0 { @on_step_at = count }
+  proof drift_stays_small(old self, @stretch, @on_step_at, @allowed, value)
   true
+}
+
+// Whether to give up a step that's still allowed, for one that ends at the next value, which is at
+// this distance from the start.
+//
+// With jitter of j, a step that ends at one value is within about 4j of all the others, up to twice
+// as far from the start. Past there, it's kept only while its corrections get no larger. So the
+// stretch at least doubles between two such changes.
+fn has_drifted(stretch: Stretch, on_step_at: Size?, allowed: StepRange, distance: i128) -> Bool {
+  proved require allowed.is_from_values(), stretch.given.size >= 1, 1 <= distance < 1 << 64
+  claim never panics
+  claim result
+    == (on_step_at is some(position)
+      and stretch.given.size >= 2 * position
+      and not stretch.current_step.ratio()
+        .ends_near(stretch.given.size, distance, stretch.corrections.largest)
+      and can_end_at(allowed, stretch.given.size, distance))
+
+  count = stretch.size()
+  on_step_at is some(position)
+    and count >= 2 * position
+    and (distance - stretch.current_step.distance(count)).abs() > stretch.largest_correction()
+    and allowed.narrowed(count, distance, 0) is not none
 }
 
 internal fn OpenStretch.close(take self) -> Stretch {
   claim identical(result, old @stretch) and result.has_simplest_step()
+  claim result.is_near_every_clock()
 
   proof step_is_simplest(self)
   take @stretch
@@ -347,6 +404,10 @@ fn next_step(allowed: StepRange, count: Size, distance: i128, has_doubled: Bool)
   claim steps.Terms.and_then.calls.size <= 128
   claim result.ratio().is_bounded()
   claim allowed.contains(result.ratio()) and result.ratio().is_in_lowest_terms()
+  claim if has_doubled and can_end_at(allowed, count, distance) {
+    result.ratio().rounded(count) == distance
+  }
+
   claim has_doubled or every shrinks: Size {
     if allowed.has_shrunk(shrinks) { allowed.is_around(result, shrinks + 1) }
   }
@@ -370,6 +431,15 @@ internal spec fn fits(values: [Int], step: Ratio, limit: Int) -> Bool {
 
 internal spec fn no_step_fits(values: [Int], limit: Int) -> Bool {
   every step: Ratio { not fits(values, step, limit) }
+}
+
+// Whether one of these steps goes just this distance when it's taken `count` times.
+spec fn can_end_at(allowed: StepRange, count: Int, distance: Int) -> Bool {
+  opaque
+
+  any step: Ratio {
+    allowed.contains(step) and step.ends_near(count, distance, 0)
+  }
 }
 
 internal spec fn is_rising(values: [Int]) -> Bool {

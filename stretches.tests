@@ -10,6 +10,7 @@ fn grown(values: [Int], limit: Int) -> OpenStretch {
 fn expect_same(open: OpenStretch, before: OpenStretch) {
   expect open.allowed == before.allowed and open.exact == before.exact
   expect open.limit == before.limit and open.refitted_at == before.refitted_at
+  expect open.on_step_at == before.on_step_at
   (after, earlier) = (open.stretch, before.stretch)
   expect after.first_index == earlier.first_index and after.start == earlier.start
   expect after.current_step == earlier.current_step and after.corrections == earlier.corrections
@@ -42,6 +43,11 @@ test "a generous limit doesn't pull the step away from the values" {
   stretch = grown(List.filled_by(500, k => 5 * k + k % 2), 50).stretch
   step = try stretch.step()
   expect (step.distance(499) - 5 * 499).abs() <= 1
+}
+
+test "a step that keeps meeting the values stays, whatever stray stamps come between" {
+  values = List.filled_by(1000, k => 1000 * k + if k % 100 == 50 { k / 2 } else { 0 })
+  expect grown(values, 1_000_000).stretch.step() == Step { numerator: 1000, denominator: 1 }
 }
 
 test "a stretch that's reopened is as it was when it had just those values" {
@@ -95,4 +101,13 @@ test "values that are chosen to rule out the step cause few passes too" {
 
   // As above, but the size can double 13 times, and the range can lose a fifth 100 times.
   expect 1 <= passes <= 13 + 100
+}
+
+test "with a limit that rules nothing out, a drifting rate costs a pass only when the size doubles" {
+  var open = grown([0], Int.max_value()), passes = 0
+  for k in 1..20_000 {
+    if try open.refits_for(1000 * k + k * k) { passes += 1 }
+  }
+
+  expect 1 <= passes <= 15
 }

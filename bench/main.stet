@@ -7,6 +7,7 @@ table Kind   | limit: Int {
   steady     | 0
   fractional | 0
   jitter     | 6
+  generous   | 1_000_000
   dropouts   | 6
   irregular  | 0
 }
@@ -23,6 +24,7 @@ fn timestamp(kind: Kind, index: Int) -> Int {
     :steady => index * 1_000_000
     :fractional => (index * 10_000_000 + 220) / 441
     :jitter => index * 1_000_000 + scramble(index) % 7
+    :generous => index * 1_000_000 + scramble(index + 1) % 1000
     :dropouts => (index + index / 1000) * 1_000_000 + scramble(index) % 7
     :irregular => index * 1_000_000 + scramble(index) % 1_000_000
   }

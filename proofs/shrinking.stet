@@ -47,6 +47,11 @@ internal proof fn a_new_range_is_around_its_steps(range: StepRange, step: Step) 
   a_range_is_around_its_steps(range, step, 0)
 }
 
+internal proof fn a_new_range_has_not_shrunk(range: StepRange) {
+  require range.is_from_values()
+  claim range.has_shrunk(0)
+}
+
 internal proof fn a_range_is_around_its_steps(range: StepRange, step: Step, shrinks: Int) {
   require range.has_shrunk(shrinks), range.contains(step.ratio())
   claim range.is_around(step, shrinks)
