@@ -88,6 +88,28 @@ test "a period below 1 is refused, even for an empty axis" {
   expect problem == "1/2 can't be a period, since it's below 1"
 }
 
+test "a period between 1 and 2 is refused, since it needs finer stamps" {
+  axis = Axis.of(List.filled_by(801, k => k * 5 / 4), 1)
+  problem = "{axis.grid(Period(5, 4)).lost} lost" catch InvalidPeriod(refusal) { "{refusal}" }
+  expect problem == "5/4 is between 1 and 2, so this period needs finer stamps"
+  expect Period(3, 2) fails InvalidPeriod { numerator: 3, denominator: 2 }
+  expect Period(199, 100) fails InvalidPeriod { numerator: 199, denominator: 100 }
+}
+
+test "so is one that comes from a stretch's step" {
+  axis = Axis.of([0, 1, 2, 3, 4, 6, 7, 8, 9], 0)
+  step = try axis.stretches()[0].step()
+  expect Period.from_step(step) fails InvalidPeriod { numerator: 10, denominator: 9 }
+}
+
+test "a period of 1, or of 2 or more, counts stamps whose fractions are cut off" {
+  (numerator, denominator) = each((1, 1), (3, 3), (2, 1), (9, 4))
+  ticks = List.filled_by(801, k => k).filter(k => k != 400)
+  axis = axis_of(ticks.map(k => k * numerator / denominator))
+  grid = axis.grid(Period(numerator, denominator))
+  expect grid.size == 801 and grid.lost == 1 and grid.crowded().is_empty()
+}
+
 test "one value has one slot, which is nearest to any target" {
   axis = axis_of([7])
   grid = axis.grid(Period(1))
