@@ -61,7 +61,26 @@ pub proof fn the_count_is_right(grid: Grid, ticks: [Int], origin: Int) {
   claim grid.lost == ticks[ticks.size - 1] - ticks[0] + 1 - ticks.size
   claim grid.crowded().is_empty()
 
-  slots_follow_the_clock(grid.values(), grid.period(), ticks, origin, ticks.size - 1)
+  prove counts_the_ticks(grid.values(), grid.period(), ticks)
+
+  slots_follow_the_clock(grid.values(), grid.period(), ticks, ticks.size - 1)
+}
+
+// The same goes for a perfect clock whose stamps are rounded down, with any period at all that's
+// accepted. `origin` is the time of tick 0, multiplied by the period's denominator.
+pub proof fn a_perfect_clock_is_counted_exactly(grid: Grid, ticks: [Int], origin: Int) {
+  require ticks.size == grid.values().size >= 1, is_rising(ticks)
+  require every i, value in grid.values() {
+    value == (origin + ticks[i] * grid.period().numerator).floor_div(grid.period().denominator)
+  }
+
+  claim every i, tick in ticks { grid.slot_of(i) is some(slot) and slot == tick - ticks[0] }
+  claim grid.lost == ticks[ticks.size - 1] - ticks[0] + 1 - ticks.size
+  claim grid.crowded().is_empty()
+
+  prove counts_the_ticks(grid.values(), grid.period(), ticks)
+
+  slots_follow_the_clock(grid.values(), grid.period(), ticks, ticks.size - 1)
 }
 
 // Whether a value is under a quarter of a period from a tick's true time. Tick 0 needn't be at a

@@ -130,20 +130,17 @@ proof fn filter_by_key<T: Exact>(items: [T], key: fn(T) -> Int, end: Int) {
   if items.size > 0 { filter_by_key(items[..items.size - 1], key, end) }
 }
 
-proof fn slots_follow_the_clock(
-  values: [Int],
-  period: Period,
-  ticks: [Int],
-  origin: Int,
-  last: Int,
-) {
-  require 0 <= last < values.size == ticks.size, is_rising(ticks)
-  require every i, value in values { is_within_a_quarter(value, ticks[i], period, origin) }
+// Whether each interval comes to as many periods as the clock ticked in it.
+spec fn counts_the_ticks(values: [Int], period: Period, ticks: [Int]) -> Bool {
+  ticks.size == values.size and every i in 1..values.size {
+    losses.periods_at(values, period, i) == ticks[i] - ticks[i - 1]
+  }
+}
+
+proof fn slots_follow_the_clock(values: [Int], period: Period, ticks: [Int], last: Int) {
+  require 0 <= last < values.size, is_rising(ticks), counts_the_ticks(values, period, ticks)
   claim every i in 0..=last { slot_at(values, period, i) == ticks[i] - ticks[0] }
   claim losses.crowded_indexes(values, period, last).size == 0
 
-  if last > 0 {
-    slots_follow_the_clock(values, period, ticks, origin, last - 1)
-    prove losses.periods_at(values, period, last) == ticks[last] - ticks[last - 1]
-  }
+  if last > 0 { slots_follow_the_clock(values, period, ticks, last - 1) }
 }

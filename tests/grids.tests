@@ -207,6 +207,20 @@ test "the count is right if stamps stray by under a quarter of the period" (seed
   for index, tick in ticks { expect grid.slot_of(index) == tick }
 }
 
+test "any period that's accepted gives a perfect clock an exact count" (seed: Int, limit: u8) {
+  var rng = random.new(seed)
+  denominator = rng.between(1, 12)
+  origin = rng.between(-500, 500)
+  ticks = List.filled_by(40, k => k).filter(k => k == 0 or k == 39 or rng.chance(0.8))
+  for numerator in 1..=4 * denominator {
+    period = Period(numerator, denominator) catch _ { continue }
+    axis = Axis.of(ticks.map(k => (origin + k * numerator).floor_div(denominator)), limit % 4)
+    grid = axis.grid(period)
+    expect grid.lost == 40 - ticks.size and grid.crowded().is_empty()
+    for index, tick in ticks { expect grid.slot_of(index) == tick }
+  }
+}
+
 test "stamps that stray by just a quarter can hide a loss" {
   // The true times are 0 and 40.
   axis = axis_of([5, 35])
