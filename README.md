@@ -112,12 +112,16 @@ or more, it's a **dropout** that loses n - 1 slots, whose times divide it equall
 up. If n is 0, the later value is **crowded**. It still takes the next slot, and warns of a stray
 stamp or a wrong period.
 
-**The count is right when the period is true and stamps stray by under a quarter of it.** The
-axis's limit makes no difference. If the speed changes, make a grid from a slice for each speed.
+**The count is right when the period is true and stamps stray by under a quarter of it.** It's also
+right for a perfect clock whose stamps are rounded down, with any period that's accepted. The axis's
+limit makes no difference. If the speed changes, make a grid from a slice for each speed.
+
+**A period above 1 and below 2 is refused,** since an interval of 2 may then be one period or two.
+It needs finer stamps, such as microseconds and not milliseconds for an 800 Hz instrument.
 
 | Call | What it does |
 |-|-|
-| `Period(10)`, `Period(100, 3)` | Makes a period. If it or its denominator is below 1, this fails with `InvalidPeriod`. |
+| `Period(10)`, `Period(100, 3)` | Makes a period. If it or its denominator is below 1, or it's between 1 and 2, this fails with `InvalidPeriod`. |
 | `Period.from_step(step)` | The same, from a stretch's step. |
 | `grid(period)` | Makes a grid, or fails with `TooManySlots` if it would have more than 2^63 - 1. |
 | `size`, `lost` | How many slots there are, and how many of them were lost. |
@@ -226,8 +230,8 @@ The last two count only stretches of three or more values. It isn't proved that 
 gives a gap, or that every gap lost a sample. For that, use a grid.
 
 **Grids**, for any period, on an axis or a view
-- A period is refused just when it or its denominator is below 1, and a grid just when it would have
-  more than 2^63 - 1 slots.
+- A period is refused just when it or its denominator is below 1, or it's above 1 and below 2. A grid
+  is refused just when it would have more than 2^63 - 1 slots.
 - Its counts, dropouts, crowded values, slots and times are those that the rule above gives from the
   values and the period alone. An index or a slot gets none just when it's out of range.
 - Every value has exactly one slot, which gives back its index and value. Every other slot is lost
@@ -238,6 +242,7 @@ gives a gap, or that every gap lost a sample. For that, use a grid.
 - If the period is true and stamps stray by under a quarter of it, each value's slot is its sample's
   number, counted from the first value's. So no value is crowded, and `lost` is exactly how many
   samples were lost between the first value and the last.
+- The same goes for a perfect clock whose stamps are rounded down, with every period that's accepted.
 
 **Every call returns.** None overflows, panics or runs forever. That leaves out running out of
 memory, appending to an axis that already has 2^56 values, and the two bad arguments under "What's

@@ -2,11 +2,12 @@
 
 import ./steps { Step }
 
-// An exact fraction that's at least 1.
+// An exact fraction that's 1, or at least 2. Whole stamps are too coarse for one in between, where
+// an interval of 2 may be one period or two.
 pub type Period { pub readonly numerator: i128, pub readonly denominator: Int }
-  where 1 <= denominator <= numerator
+  where denominator >= 1 and (numerator == denominator or numerator >= 2 * i128(denominator))
 
-// A period was refused because it, or its denominator, was below 1.
+// A period was refused because it or its denominator was below 1, or it was between 1 and 2.
 pub data InvalidPeriod { numerator: i128, denominator: Int }
 
 pub InvalidPeriod is Shown {
@@ -14,14 +15,17 @@ pub InvalidPeriod is Shown {
     if @denominator < 1 { return "a period can't have a denominator of {@denominator}" }
 
     period = if @denominator == 1 { "{@numerator}" } else { "{@numerator}/{@denominator}" }
-    "{period} can't be a period, since it's below 1"
+    if @numerator < @denominator { return "{period} can't be a period, since it's below 1" }
+
+    "{period} is between 1 and 2, so this period needs finer stamps"
   }
 }
 
 // Makes a whole period, as in `Period(10)`, or a fractional one, as in `Period(100, 3)`.
 pub fn Period.new(numerator: i128, denominator: Int = 1) -> Period fails InvalidPeriod {
   claim never panics
-  claim succeeds == (1 <= denominator <= numerator)
+  claim succeeds
+    == (1 <= denominator <= numerator and not (denominator < numerator < 2 * denominator))
   claim if succeeds {
     result.numerator == numerator and result.denominator == denominator
   }
@@ -30,14 +34,17 @@ pub fn Period.new(numerator: i128, denominator: Int = 1) -> Period fails Invalid
     refusal.numerator == numerator and refusal.denominator == denominator
   }
 
-  if not (1 <= denominator <= numerator) { fail InvalidPeriod { numerator, denominator } }
+  if denominator < 1 or (numerator != denominator and numerator < 2 * i128(denominator)) {
+    fail InvalidPeriod { numerator, denominator }
+  }
+
   Period { numerator, denominator }
 }
 
-// Takes a step as the period. A stretch's step is never refused.
+// Takes a step as the period. A stretch's step is refused only if it's between 1 and 2.
 pub fn Period.from_step(step: Step) -> Period fails InvalidPeriod {
   claim never panics
-  claim succeeds == (step.numerator >= step.denominator)
+  claim succeeds == (step.numerator == step.denominator or step.numerator >= 2 * step.denominator)
   claim if succeeds {
     result.numerator == step.numerator and result.denominator == step.denominator
   }

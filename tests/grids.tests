@@ -176,7 +176,7 @@ fn expect_like_model(view: View, period: Period) {
 
 test "the grid of every small list agrees with a plain one" {
   limit = each(0, 1, 5)
-  period = Period(each(3, 4, 6, 7, 12), 3)
+  period = Period(each(3, 6, 7, 8, 12), 3)
   for values in model.small_lists(10) { expect_like_model(Axis.of(values, limit).view(), period) }
 }
 
@@ -243,6 +243,7 @@ test "passing over a stretch hides nothing, however near the period is to showin
   for n in 1..=2 {
     view = axis.every_nth(n)
     for thirds in 3..100 * n {
+      if thirds is 4 | 5 { continue }  // These periods are refused.
       grid = view.grid(Period(thirds, 3))
       plain = model.grid(view.values(), thirds, 3)
       expect dropouts(grid) == plain.dropouts and crowded(grid) == plain.crowded
