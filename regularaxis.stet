@@ -49,6 +49,8 @@ pub type Axis {
   pub readonly last: Int?,
   // Every value that was accepted and not taken back. It's only for claims, and takes no memory.
   appended: ProofOnly<List<Int>>,
+  // Whether the latest change was an append that started a stretch. It's only for claims too.
+  just_started_a_stretch: ProofOnly<Bool> = proof_only(false),
 }
   claim @size == @appended.size and @last == @appended.last() and is_rising(@appended)
   claim if @open is some(open) {
@@ -110,7 +112,9 @@ pub fn Axis.append(edit self, value: Int) fails NotRising {
   claim never panics except [out_of_indexes]
   claim succeeds == every earlier in old @appended { earlier < value }
   claim if succeeds {
-    @appended == old @appended + [value] and @limit == old @limit
+    @appended == old @appended + [value]
+      and @limit == old @limit
+      and @just_started_a_stretch == (@open_size() == 1)
   } else {
     identical(self, old self)
   }
@@ -137,6 +141,7 @@ pub fn Axis.append(edit self, value: Int) fails NotRising {
   @size += 1
   @last = value
   @appended = proof_only(@appended + [value])
+  @just_started_a_stretch = proof_only(not is_extended)
 }
 
 // Removes the newest `n` values, as if they had never been appended. If `n` is negative or more
@@ -169,6 +174,14 @@ pub fn Axis.take_back(edit self, n: Int) fails CannotTakeBack {
   claim OpenStretch.extend.calls.size <= @open_size()
   claim Stretch.value.calls.size <= @open_size() * (281 + 9 * halvings(@open_size()))
 
+  // Taking back a value that has just started a stretch goes over no others, however many there
+  // are.
+  claim if n == 1 and old @just_started_a_stretch {
+    OpenStretch.extend.calls.size == 0
+      and Stretch.value.calls.size <= 1
+      and corrections.push_packed.calls.size == 0
+  }
+
   if not (0 <= n <= @size) { fail CannotTakeBack { n, size: @size } }
   if n == 0 { return }
 
@@ -195,6 +208,7 @@ pub fn Axis.take_back(edit self, n: Int) fails CannotTakeBack {
   @size = kept
   @last = stretch.value(count - 1)
   @appended = proof_only(@appended[..kept])
+  @just_started_a_stretch = proof_only(false)
 }
 
 // Returns the value at an index, or none if there's no such index.

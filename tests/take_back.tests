@@ -115,6 +115,26 @@ test "a recording can be cut anywhere" (seed: Int, limit: u8) {
   expect_every_cut(model.recording(seed, 30), limit % 10)
 }
 
+// With the larger limits, a stretch also keeps track of whether its step has drifted.
+test "wild stamps that are taken back leave no trace on later steps" (seed: Int) {
+  limit = each(0, 6, 40, 1_000_000)
+  values = model.recording(seed, 60)
+  var axis = Axis(limit)
+  for index, value in values {
+    axis.append(value)
+    wild_count = 1 + index % 4
+    for k in reverse 0..wild_count { axis.append(Int.max_value() >> (8 * k)) }
+
+    if index % 3 == 0 {
+      axis.take_back(wild_count)
+    } else {
+      for _ in 0..wild_count { axis.take_back(1) }
+    }
+
+    expect outline(axis) == outline(Axis.of(values[..index + 1], limit))
+  }
+}
+
 type Change = append(Int) | append_run(u8, u8) | take_back(Int) | take_back_some(u8)
 type Changes = List<Change> where it.size <= 64
 
