@@ -70,7 +70,10 @@
 - Taking back 0 changes nothing. Taking back all leaves an empty axis with the same limit.
 - A refusal is a failure that gives n and the size.
 - The stretches before the one that has the newest kept value stay as they were, and the time
-  doesn't grow with the values in them. An axis stores nothing extra so that it can take back.
+  doesn't grow with the values in them.
+- If the value that was last appended started a stretch, taking back just that value takes time that
+  doesn't grow with the axis. Refused calls and taking back 0 in between make no difference. An axis
+  keeps a small, fixed amount for this, and nothing for each stretch or value.
 
 ### Grids
 - A grid has one slot for each sample that should have come at a given period, from the first value

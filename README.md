@@ -71,15 +71,18 @@ The older values keep their indexes, and the next value only has to be above the
 A `CannotTakeBack` gives `n` and the `size`, and changes nothing. Views, grids and the list of
 stretches borrow the axis, so make new ones afterward.
 
-**Taking back costs about as much as appending the last stretch again,** however small n is. That's
-the stretch with the newest kept value, and only its kept values count. At 50 ns each, it's 50 µs
-for a thousand, but half a second if ten million values are all in one stretch. So take back several
-values in one call, and not one at a time. Earlier stretches aren't touched, and later ones are just
-freed. Taking back 0 values costs nothing.
+**If the value that you last appended started a stretch, taking back just that value takes constant
+time.** A wild stamp does start one, unless the limit is large enough to hold it. For this, the
+whole axis keeps about 200 bytes more.
 
-An axis stores nothing extra for this. During the call, that one stretch's old corrections are held
-beside its new ones. The list of stretches keeps its room for later appends, unless you take back
-every value.
+**Any other take-back may cost as much as appending the last stretch again,** however small n is.
+That's the stretch with the newest kept value, and only its kept values count. At 50 ns each, it's
+50 µs for a thousand, but half a second if ten million values are all in one stretch. So take back
+several values in one call, and not one at a time. During the call, that one stretch's old
+corrections are held beside its new ones.
+
+Earlier stretches aren't touched, and later ones are just freed. The list of stretches keeps its
+room for later appends, unless you take back every value. Taking back 0 values costs nothing.
 
 ## Counting lost samples
 Breaks can't say how many samples were lost, but a grid can, given the instrument's period. It has
@@ -261,11 +264,13 @@ writes. They don't cover its other work, such as the search among the stretches,
   corrections, or needs wider ones. Then it makes at most one read and 8 writes for each value in
   that stretch. Choosing a step takes at most 128 terms of a continued fraction.
 - While a stretch has corrections, its step changes at most 280 times, plus 9 for each bit in its
-  size. Between two changes, its corrections get wider at most 6 times. Taking back grows the last
-  stretch again, and starts these counts again.
+  size. Between two changes, its corrections get wider at most 6 times. Taking back may grow the last
+  stretch again, which starts these counts again.
 - `take_back` goes over only the kept values of the stretch that's then the last. If there's just
   one stretch, that's the whole axis. For each of those values it makes at most 281 reads, plus 9
   for each bit in their count.
+- If the latest change was an append that started a stretch, `take_back(1)` reads at most one value,
+  and writes no corrections.
 - Corrections are stored in just the bits given above, rounded up to a whole word. That doesn't
   count the spare room that their list keeps for later appends.
 
@@ -289,7 +294,8 @@ A limit that's negative, or an `n` below 1 for `every_nth`, panics at the call.
 - That after taking back, the steps and breaks are the very same as in an axis that never had those
   values.
 - The time and memory that taking back takes. test/large_take_back.stet takes back a million values
-  from a million stretches, and rescues a stretch of ten million, within the same kinds of cap.
+  from a million stretches, and cuts a stretch of ten million, within the same kinds of cap.
+  test/large_rescues.stet takes back up to 100,000 wild stamps from one long stretch.
 - Which dropout a `TooManySlots` names, and the text that a step or a refusal is shown as.
 
 The tests also compare stretches, breaks, lookups, views and grids with slow, plain versions in

@@ -66,6 +66,9 @@ pub fn Axis.breaks(self) -> List<Break> {
     usual = larger(before[i - 1], after[i]) else mean_spacing(all[i - 1])
     kind = break_kind(all[i - 1], all[i], usual + 2 * i128(@limit), edit normal)
     prove usual == usual_spacing(all, i)
+    spec verdict = judged(all, i, @limit, normal_up_to(all, i - 1, @limit))
+    prove normal is some(latest) and latest == verdict.normal and 1 <= latest < 1 << 64
+    prove normal_up_to(all, i, @limit) == verdict.normal
     prove follows_the_rule(kind, all, i, @limit)
     found.push(Break { index: all[i].first_index, kind })
   }

@@ -12,7 +12,7 @@ import ./corrections
 import ./losses { Losses, slot_at, slot_count, time_at }
 import ./periods
 import ./steps { Ratio, halvings }
-import ./stretches { OpenStretch, is_rising, no_step_fits, splits_at }
+import ./stretches { Fit, OpenStretch, is_rising, no_step_fits, splits_at }
 
 pub type Step = steps.Step
 pub type Stretch = stretches.Stretch
@@ -44,6 +44,9 @@ pub type Axis {
   pub readonly limit: Limit,
   pub readonly size: Size,
   closed: List<Stretch>,
+  // What the latest closed stretch needs to grow again, if the value that closed it is taken back.
+  // Only that one's is kept, so it's none once taking back has reached a closed stretch.
+  closed_fit: Fit?,
   // The last stretch. It's none only while the axis is empty, as is `last`.
   open: OpenStretch?,
   pub readonly last: Int?,
@@ -73,13 +76,29 @@ pub type Axis {
       and no_step_fits(stretch.given + [@appended[stretch.end()]], @limit)
   }
 
+  claim if @closed_fit is some(fit) {
+    @closed.size >= 1 and fit.is_for(@closed[@closed.size - 1], @limit)
+  }
+
+  claim if @just_started_a_stretch {
+    @size == end_of(@closed, @closed.size) + 1 and (@size == 1 or @closed_fit is not none)
+  }
+
 // Makes an empty axis. Corrections are measured from a stretch's first value, which has its own
 // jitter, so for values that stray by up to j each way, a limit of 2j keeps them in one stretch.
 pub fn Axis.new(limit: Limit) -> Axis {
   claim never panics
   claim result.appended == [] and result.limit == limit
 
-  Axis { limit, size: 0, closed: [], open: none, last: none, appended: proof_only([]) }
+  Axis {
+    limit,
+    size: 0,
+    closed: [],
+    closed_fit: none,
+    open: none,
+    last: none,
+    appended: proof_only([]),
+  }
 }
 
 // Makes an axis by appending each of the values.
@@ -134,6 +153,7 @@ pub fn Axis.append(edit self, value: Int) fails NotRising {
   is_extended = edit @open is some(open) and open.extend(value)
   if not is_extended {
     if replace(edit @open, OpenStretch(@size, value, @limit)) is some(full) {
+      @closed_fit = full.fit
       @closed.push(full.close())
     }
   }
@@ -147,8 +167,9 @@ pub fn Axis.append(edit self, value: Int) fails NotRising {
 // Removes the newest `n` values, as if they had never been appended. If `n` is negative or more
 // than the size, this fails and changes nothing.
 //
-// It costs about as much as appending again the kept values of the stretch that's then the last,
-// however small `n` is. So take back several values in one call, and not one at a time.
+// Taking back a value that has just started a stretch, as a wild stamp does, takes constant time.
+// Otherwise it may cost as much as appending again the kept values of the stretch that's then the
+// last, however small `n` is. So take back several values in one call, and not one at a time.
 pub fn Axis.take_back(edit self, n: Int) fails CannotTakeBack {
   claim never panics
   claim fails == (n < 0 or n > old @size)
@@ -192,21 +213,39 @@ pub fn Axis.take_back(edit self, n: Int) fails CannotTakeBack {
   }
 
   var stretch = (@open.take() else panic("an axis with values has an open stretch")).close()
+  var fit: Fit? = none
   while stretch.first_index >= kept {
     invariant identical(@closed, (old @closed)[..@closed.size])
     invariant stretch.first_index == end_of(@closed, @closed.size) and kept <= stretch.end()
     invariant stretch.is_part_of(@appended) and stretch.is_sound(@limit)
     invariant every i in @closed.size..(old @closed).size { (old @closed)[i].end() >= kept }
+    invariant if fit is some(known) { known.is_for(stretch, @limit) }
+    invariant if @closed.size == (old @closed).size {
+      identical(@closed_fit, old @closed_fit)
+    } else {
+      @closed_fit is none
+    }
+
+    invariant if n == 1 and old @just_started_a_stretch and stretch.first_index < kept {
+      fit is not none and stretch.end() == kept
+    }
+
     decreases @closed.size
 
     stretch = @closed.pop() else panic("the first stretch starts at index 0")
+    fit = @closed_fit.take()
   }
 
   // Even a stretch that keeps all its values is reopened, since the value that closed it is gone.
   count = kept - stretch.first_index
-  @open = stretch.reopened(count, @limit)
-  @size = kept
   @last = stretch.value(count - 1)
+  @open = if count == stretch.size() and fit is some(known) {
+    stretch.resumed(known, @limit)
+  } else {
+    stretch.reopened(count, @limit)
+  }
+
+  @size = kept
   @appended = proof_only(@appended[..kept])
   @just_started_a_stretch = proof_only(false)
 }

@@ -38,7 +38,7 @@ internal spec fn StepRange.is_central_in(self, outer: StepRange) -> Bool {
 }
 
 // The most times that the range of a stretch of this size can have shrunk.
-internal spec fn most_shrinks(size: Int) -> Int { 280 + 8 * halvings(size) }
+internal spec fn most_shrinks(size: Int) -> Int { 279 + 8 * halvings(size) }
 
 internal proof fn a_new_range_is_around_its_steps(range: StepRange, step: Step) {
   require range.is_from_values(), range.contains(step.ratio())

@@ -77,7 +77,7 @@ proof fn drift_stays_small(
         or is_out_of_reach)
   } else {
     is_out_of_reach
-      or if before.on_step_at is some(position) {
+      or if before.fit.on_step_at is some(position) {
         count <= 2 * position and not allowed.contains(before.stretch.current_step.ratio())
       } else {
         true
@@ -95,7 +95,7 @@ proof fn drift_stays_small(
   a_limit_that_rules_out_the_last_value_is_tight(after.given, allowed, before.limit)
   if on_step_at is some(position) {
     a_met_stretch_is_near(after, position)
-  } else if before.on_step_at is some(position) {
+  } else if before.fit.on_step_at is some(position) {
     step = before.stretch.current_step.ratio()
     if not is_out_of_reach {
       steps.rounded_reaches(step, position, 1 << 64)

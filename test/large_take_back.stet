@@ -34,12 +34,25 @@ fn leaves_a_long_earlier_stretch_alone() -> Bool {
   axis.last == resumed and axis.stretches().map(each => Int(each.size())) == [10_000_000, 1]
 }
 
-// The whole stretch is grown again, so its old corrections are held beside the new ones.
+// The stretch is opened again as it is, so this needs no room for a second copy of its corrections.
 fn rescues_a_long_stretch() -> Bool {
   var axis = long_recording()
   axis.append(Int.max_value())
   axis.take_back(1)
-  axis.append(jittered(10_000_000))
+  goes_on_recording(edit axis)
+}
+
+// A value from inside the stretch goes too, so it's all grown again, and its old corrections are
+// held beside the new ones.
+fn cuts_a_long_stretch() -> Bool {
+  var axis = long_recording()
+  axis.append(Int.max_value())
+  axis.take_back(2)
+  goes_on_recording(edit axis)
+}
+
+fn goes_on_recording(edit axis: Axis) -> Bool {
+  for index in axis.size..=10_000_000 { axis.append(jittered(index)) }
   for index in 0..=10_000_000 {
     if axis.get(index) != jittered(index) { return false }
   }
@@ -62,8 +75,10 @@ fn main() -> u8 {
     f: () => leaves_a_long_earlier_stretch_alone(),
   ) {
     "the axis with a long earlier stretch is wrong"
-  } else if not tasks.isolated(within_megabytes(24), f: () => rescues_a_long_stretch()) {
+  } else if not tasks.isolated(within_megabytes(12), f: () => rescues_a_long_stretch()) {
     "the rescued recording is wrong"
+  } else if not tasks.isolated(within_megabytes(24), f: () => cuts_a_long_stretch()) {
+    "the recording that was cut is wrong"
   } else {
     return 0
   }
