@@ -62,6 +62,10 @@ pub fn Axis.breaks(self) -> List<Break> {
     invariant i == 1 or normal is not none
     invariant every j, each in found { follows_the_rule(each.kind, all, j + 1, @limit) }
 
+    // Both intervals that may be pauses are positive, so neither is taken for there being none.
+    prove all[i - 1].is_sound(@limit) and all[i - 1].given.size >= 2
+    prove all[i].start > all[i - 1].given[all[i - 1].given.size - 1]
+
     // With no steady stretch anywhere, the two values before the break are all there is to go by.
     usual = larger(before[i - 1], after[i]) else mean_spacing(all[i - 1])
     kind = break_kind(all[i - 1], all[i], usual + 2 * i128(@limit), edit normal)

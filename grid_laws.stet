@@ -61,8 +61,6 @@ pub proof fn the_count_is_right(grid: Grid, ticks: [Int], origin: Int) {
   claim grid.lost == ticks[ticks.size - 1] - ticks[0] + 1 - ticks.size
   claim grid.crowded().is_empty()
 
-  prove counts_the_ticks(grid.values(), grid.period(), ticks)
-
   slots_follow_the_clock(grid.values(), grid.period(), ticks, ticks.size - 1)
 }
 
@@ -78,6 +76,7 @@ pub proof fn a_perfect_clock_is_counted_exactly(grid: Grid, ticks: [Int], origin
   claim grid.lost == ticks[ticks.size - 1] - ticks[0] + 1 - ticks.size
   claim grid.crowded().is_empty()
 
+  // Rounding changes an interval by under 1, which is at most half of any period but 1 itself.
   prove counts_the_ticks(grid.values(), grid.period(), ticks)
 
   slots_follow_the_clock(grid.values(), grid.period(), ticks, ticks.size - 1)

@@ -219,6 +219,8 @@ pub fn Axis.take_back(edit self, n: Int) fails CannotTakeBack {
     invariant stretch.first_index == end_of(@closed, @closed.size) and kept <= stretch.end()
     invariant stretch.is_part_of(@appended) and stretch.is_sound(@limit)
     invariant every i in @closed.size..(old @closed).size { (old @closed)[i].end() >= kept }
+
+    // Only the first stretch that's popped comes with its fit.
     invariant if fit is some(known) { known.is_for(stretch, @limit) }
     invariant if @closed.size == (old @closed).size {
       identical(@closed_fit, old @closed_fit)

@@ -212,7 +212,6 @@ internal fn OpenStretch.new(first_index: Size, start: Int, limit: Int) -> OpenSt
   var stretch = Stretch(first_index, start, steps.unit_step)
   _ = stretch.push(start)
   proof ten_is_within_ten_jitters(stretch.given, 0)
-  proof ten_is_within_ten_jitters(stretch.given, limit)
   fit = Fit {
     allowed: steps.all_steps,
     exact: steps.all_steps,

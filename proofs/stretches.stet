@@ -114,10 +114,6 @@ proof fn smaller_is_within(values: [Int], amount: Int, smaller: Int) {
 
 proof fn more_values_rule_out_clocks(values: [Int], value: Int, amount: Int) {
   claim if is_within_ten_jitters(amount, values) { is_within_ten_jitters(amount, values + [value]) }
-
-  prove every clock: SteadyClock {
-    if clock.could_give(values + [value]) { clock.could_give(values) }
-  }
 }
 
 proof fn a_met_stretch_is_near(stretch: Stretch, met: Int) {
@@ -127,8 +123,6 @@ proof fn a_met_stretch_is_near(stretch: Stretch, met: Int) {
   }
 
   largest = stretch.corrections.largest
-  ten_is_within_ten_jitters(stretch.given, largest)
-  prove largest == 0 or not fits(stretch.given, stretch.current_step.ratio(), largest - 1)
   a_met_step_bounds_the_jitter(stretch.given, stretch.current_step.ratio(), met, largest)
 }
 
@@ -150,7 +144,6 @@ proof fn a_limit_that_rules_out_the_last_value_is_tight(
   prove every k in 0..values.size { values[k] - values[0] >= k }
   steps.rounded_reaches(step, last, step.numerator)
   steps.rounded_reaches(step, last, step.numerator + 1)
-  prove steps.all_steps.contains(step) and step.ends_near(last, step.numerator, 0)
   a_met_step_bounds_the_jitter(values, step, last, limit)
 }
 
@@ -192,8 +185,10 @@ proof fn one_value_is_near(
   steps.rounded_reaches(step, k, on_step)
   steps.rounded_reaches(step, k, on_step + 1)
 
-  // The values and the steps both stay near the line from the start through the value that's met.
+  // The values stay near the line from the start through the value that's met.
   near_one_line(met, k, at_met, at_k, clock.period, clock.scale, 2 * clock.jitter)
+
+  // A step's rounding strays from its own line as jitter does from the clock's.
   near_one_line(met, k, at_met, on_step, step.numerator, step.denominator, step.denominator)
   prove (met * on_step - k * at_met).abs() <= 3 * met
   prove (met * on_step - k * at_met).abs() * clock.scale <= 3 * met * clock.jitter
@@ -207,7 +202,5 @@ proof fn near_one_line(m: Int, k: Int, at_m: Int, at_k: Int, slope: Int, scale: 
   require (at_m * scale - m * slope).abs() <= error, (at_k * scale - k * slope).abs() <= error
   claim (m * at_k - k * at_m).abs() * scale <= 3 * m * error
 
-  prove -m * error <= m * (at_k * scale - k * slope) <= m * error
   prove -k * error <= k * (at_m * scale - m * slope) <= k * error
-  prove k * error <= 2 * m * error
 }
