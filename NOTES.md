@@ -3,8 +3,8 @@
 ## Open questions about the spec
 - If the axis's first interval is a pause, the second has no earlier interval that wasn't one, and
   the rule for pauses doesn't say what it's compared with. It's taken not to be a pause, so 0, 50,
-  70, 80, 90, 100 has a gap from 0 to 50 only. Otherwise one early dropout would turn a whole gradual
-  change of speed after it into gaps.
+  70, 80, 90, 100 has a gap from 0 to 50 only. Otherwise one early dropout would turn a whole
+  gradual change of speed after it into gaps.
 - Rule 12 takes cutting off a fraction to mean rounding down, below 0 too. If stamps are cut toward
   0, an interval across 0 can be nearly 2 short, so with a period under 4 it can be miscounted. Such
   grids had to stay as they are.
@@ -79,9 +79,9 @@
 - A grid has one slot for each sample that should have come at a given period, from the first value
   to the last. A view's grid comes from the view's own values, and uses its indexes.
 - A period is a whole number, a fraction or a stretch's step. One below 1 is refused, and so is a
-  fraction whose denominator is 0 or negative, and one above 1 and below 2, which needs finer stamps.
-  A grid of more than 2^63 - 1 slots is refused too. Each refusal is a failure that says what's
-  wrong.
+  fraction whose denominator is 0 or negative, and one above 1 and below 2, which needs finer
+  stamps. A grid of more than 2^63 - 1 slots is refused too. Each refusal is a failure that says
+  what's wrong.
 - The first value has slot 0. Each interval is n periods, to the nearest whole number, with halves
   going down. If n is 2 or more, it's a dropout that loses n - 1 slots. If n is 0, the later value
   is crowded: it still takes the next slot, and makes up for no loss.

@@ -72,8 +72,8 @@ A `CannotTakeBack` gives `n` and the `size`, and changes nothing. Views, grids a
 stretches borrow the axis, so make new ones afterward.
 
 **If the value that you last appended started a stretch, taking back just that value takes constant
-time.** A wild stamp does start one, unless the limit is large enough to hold it. For this, the
-whole axis keeps about 200 bytes more.
+time.** A wild stamp does start one, unless the limit is large enough to hold it, or the last
+stretch has only one value. For this, the whole axis keeps about 200 bytes more.
 
 **Any other take-back may cost as much as appending the last stretch again,** however small n is.
 That's the stretch with the newest kept value, and only its kept values count. At 50 ns each, it's
@@ -170,7 +170,8 @@ to ±7, 8 bits up to ±127 and so on. A lookup is a binary search among the stre
 divisions. If corrections are over half a step, a lookup by value also searches the few positions
 that they span. An append takes constant time, except when it changes the step of a stretch with
 corrections, or needs wider ones. That takes a pass over the stretch, and happens a logarithmic
-number of times.
+number of times. With a limit far above the jitter, the passes that keep the step near the true rate
+can make appending about twice as slow as in the table below.
 
 bench/main.stet gave these for ten million values, with lookups in random order. The memory is the
 whole program's peak, of which 8 MB is the benchmark's own. A plain list would take 80 MB.
@@ -233,8 +234,8 @@ The last two count only stretches of three or more values. It isn't proved that 
 gives a gap, or that every gap lost a sample. For that, use a grid.
 
 **Grids**, for any period, on an axis or a view
-- A period is refused just when it or its denominator is below 1, or it's above 1 and below 2. A grid
-  is refused just when it would have more than 2^63 - 1 slots.
+- A period is refused just when it or its denominator is below 1, or it's above 1 and below 2. A
+  grid is refused just when it would have more than 2^63 - 1 slots.
 - Its counts, dropouts, crowded values, slots and times are those that the rule above gives from the
   values and the period alone. An index or a slot gets none just when it's out of range.
 - Every value has exactly one slot, which gives back its index and value. Every other slot is lost
@@ -245,7 +246,8 @@ gives a gap, or that every gap lost a sample. For that, use a grid.
 - If the period is true and stamps stray by under a quarter of it, each value's slot is its sample's
   number, counted from the first value's. So no value is crowded, and `lost` is exactly how many
   samples were lost between the first value and the last.
-- The same goes for a perfect clock whose stamps are rounded down, with every period that's accepted.
+- The same goes for a perfect clock whose stamps are rounded down, with every period that's
+  accepted.
 
 **Every call returns.** None overflows, panics or runs forever. That leaves out running out of
 memory, appending to an axis that already has 2^56 values, and the two bad arguments under "What's
@@ -264,8 +266,8 @@ writes. They don't cover its other work, such as the search among the stretches,
   corrections, or needs wider ones. Then it makes at most one read and 8 writes for each value in
   that stretch. Choosing a step takes at most 128 terms of a continued fraction.
 - While a stretch has corrections, its step changes at most 280 times, plus 9 for each bit in its
-  size. Between two changes, its corrections get wider at most 6 times. Taking back may grow the last
-  stretch again, which starts these counts again.
+  size. Between two changes, its corrections get wider at most 6 times. Taking back may grow the
+  last stretch again, which starts these counts again.
 - `take_back` goes over only the kept values of the stretch that's then the last. If there's just
   one stretch, that's the whole axis. For each of those values it makes at most 281 reads, plus 9
   for each bit in their count.
