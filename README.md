@@ -119,6 +119,10 @@ stamp or a wrong period.
 right for a perfect clock whose stamps are rounded down, with any period that's accepted. The axis's
 limit makes no difference. If the speed changes, make a grid from a slice for each speed.
 
+**Cutting off a stamp's fraction has to round it down, below 0 too.** Stamps that are cut toward 0
+can be miscounted across 0, if the period is under 4. For example, ticks at -4.9, -2.9 and so on up
+to 5.1 become -4, -2, 0, 1, 3, 5, and a grid with period 2 then calls the 1 crowded.
+
 **A period above 1 and below 2 is refused,** since an interval of 2 may then be one period or two.
 It needs finer stamps, such as microseconds and not milliseconds for an 800 Hz instrument.
 
@@ -152,8 +156,9 @@ no break.
 A break is a **gap** if it has a pause, and otherwise a **new rate**. A pause is an interval that's
 - longer than the rates on both sides of the break, by more than twice the limit, and
 - more than one and a half times the latest earlier interval that wasn't a pause. The axis's first
-  interval is compared with its second. The interval between two stretches that each have three or
-  more values is exempt from this second test.
+  interval is compared with its second, and if the first is a pause, the second isn't one. The
+  interval between two stretches that each have three or more values is exempt from this second
+  test.
 
 So a gradual change of speed gives new rates. Two dropouts in quick succession may be listed as one
 gap, with a lone value inside it.
@@ -277,7 +282,8 @@ writes. They don't cover its other work, such as the search among the stretches,
   count the spare room that their list keeps for later appends.
 
 ## What's checked as it runs
-A limit that's negative, or an `n` below 1 for `every_nth`, panics at the call.
+A limit that's negative, or an `n` below 1 for `every_nth`, panics at the call. `Limit.of` and
+`Stride.of` check a number from outside. Appending to an axis that has 2^56 values panics too.
 
 ## What's only tested
 - That a limit of 2j keeps values with jitter of j in one stretch, and that in such data dropouts
