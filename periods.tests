@@ -41,3 +41,13 @@ test "a refusal says what's wrong" {
     "a period can't have a denominator of 0",
   ]
 }
+
+fn refusal_text(numerator: Int, denominator: Int) -> Text {
+  _ = Period(numerator, denominator) catch refusal { return "{refusal}" }
+  panic("{numerator}/{denominator} should be refused")
+}
+
+test "a refusal shows a fraction as it was given, and doesn't reduce it" {
+  expect refusal_text(6, 4) == "6/4 is between 1 and 2, so this period needs finer stamps"
+  expect refusal_text(-6, -2) == "a period can't have a denominator of -2"
+}

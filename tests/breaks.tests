@@ -106,6 +106,10 @@ test "the first interval is compared with the second" {
   expect breaks([0, 31, 51, 61, 71, 81]) == [gap(2, 0, 31)]
 }
 
+test "if the first interval is a pause, the second isn't one, and a later one still can be" {
+  expect breaks([0, 50, 70, 80, 90, 100, 130, 140, 150]) == [gap(2, 0, 50), gap(6, 100, 130)]
+}
+
 test "the top of a sharp slowdown can pass for a gap" {
   expect breaks([0, 10, 20, 34, 56, 70, 80, 90]) == [new_rate(3), gap(5, 34, 56)]
 }

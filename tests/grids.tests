@@ -110,6 +110,20 @@ test "a period of 1, or of 2 or more, counts stamps whose fractions are cut off"
   expect grid.size == 801 and grid.lost == 1 and grid.crowded().is_empty()
 }
 
+test "stamps that are rounded down are counted exactly across 0" {
+  // The true times are -4.9, -2.9 and so on up to 5.1.
+  axis = axis_of([-5, -3, -1, 1, 3, 5])
+  grid = axis.grid(Period(2))
+  expect grid.size == 6 and grid.lost == 0 and grid.crowded().is_empty()
+}
+
+test "stamps that are cut toward 0 can be miscounted across 0" {
+  // The true times are -4.9, -2.9 and so on up to 5.1.
+  axis = axis_of([-4, -2, 0, 1, 3, 5])
+  grid = axis.grid(Period(2))
+  expect grid.size == 6 and grid.lost == 0 and grid.crowded() == [3]
+}
+
 test "one value has one slot, which is nearest to any target" {
   axis = axis_of([7])
   grid = axis.grid(Period(1))

@@ -1,8 +1,32 @@
 import random
-import regularaxis { Axis, Period }
+import regularaxis { Axis, Period, Step }
 
 // A period of 1000, with the first two stamps off by 200.
 fn badly_started() -> List<Int> { [-200, 1200] + List.filled_by(998, k => 1000 * (k + 2)) }
+
+fn expect_one_stretch(axis: Axis, step: Step, largest_correction: Int) {
+  [only] = axis.stretches() else panic("there should be one stretch")
+  expect only.step() == step and only.largest_correction() == largest_correction
+}
+
+test "a step that has drifted stays with a limit of 10, and changes with a limit of 11" {
+  values = [-1, 101, 200, 300, 400, 500]
+  expect_one_stretch(Axis.of(values, 10), Step { numerator: 102, denominator: 1 }, 9)
+  expect_one_stretch(Axis.of(values, 11), Step { numerator: 401, denominator: 4 }, 2)
+}
+
+test "taking values back undoes the changes of step that they caused" {
+  values = badly_started()
+  settled = Step { numerator: 19_008, denominator: 19 }
+  var axis = Axis.of(values, 1_000_000)
+  expect_one_stretch(axis, settled, 400)
+
+  axis.take_back(998)
+  expect_one_stretch(axis, Step { numerator: 1400, denominator: 1 }, 0)
+
+  for value in values[2..] { axis.append(value) }
+  expect_one_stretch(axis, settled, 400)
+}
 
 test "with a generous limit, two stray stamps at the start don't set the step" {
   axis = Axis.of(badly_started(), each(1_000_000, Int.max_value()))

@@ -74,6 +74,41 @@ test "a stretch that a wild stamp closed goes on growing once that's taken back"
   expect axis.stretches().size == 1
 }
 
+test "a gap that becomes a new rate when a value is taken back is a gap again once it's appended" {
+  gap = Break { index: 3, kind: :gap(Pause { from: 20, to: 33 }) }
+  var axis = Axis.of([0, 10, 20, 33, 43, 53], 0)
+  expect axis.breaks() == [gap]
+
+  axis.take_back(1)
+  expect axis.breaks() == [Break { index: 3, kind: :new_rate }]
+
+  axis.append(53)
+  expect axis.breaks() == [gap]
+}
+
+test "a wild stamp that the limit could hold leaves no correction once it's taken back" {
+  ten = Step { numerator: 10, denominator: 1 }
+  var axis = Axis.of([0, 10, 20, 30, Int.max_value()], Int.max_value())
+  expect outline(axis) == [(0, 5, ten, Int.max_value() - 40)]
+
+  axis.take_back(1)
+  expect outline(axis) == [(0, 4, ten, 0)]
+}
+
+test "an axis and its copy are each rescued without changing the other" {
+  var original = Axis.of([0, 10, 20, 30, 9_000_000], 0)
+  var copied = copy original
+  copied.take_back(1)
+  copied.append(40)
+  expect copied.stretches().size == 1
+  expect original.values() == [0, 10, 20, 30, 9_000_000] and original.stretches().size == 2
+
+  original.take_back(1)
+  original.append(70)
+  expect original.breaks() == [Break { index: 4, kind: :gap(Pause { from: 30, to: 70 }) }]
+  expect copied.values() == [0, 10, 20, 30, 40]
+}
+
 fn outline(axis: Axis) -> List<(Int, Int, Step?, Int)> {
   axis.stretches()
     .map(each => (each.start, Int(each.size()), each.step(), each.largest_correction()))
