@@ -1,0 +1,314 @@
+// The last stretch of an axis, and how it grows.
+
+part of stretches
+
+// A stretch that can still grow.
+internal type OpenStretch {
+  internal readonly stretch: Stretch,
+  internal readonly limit: Int,
+  internal readonly fit: Fit,
+}
+  claim @fit.is_for(@stretch, @limit)
+
+// What a stretch needs in order to grow, which takes the same room however long it is. It knows
+// every step that fits the values, and not just the one in use, so whether another value fits takes
+// two comparisons.
+internal type Fit {
+  // The steps that keep every correction within the limit.
+  allowed: StepRange,
+  // The steps that need no corrections at all, while there are any.
+  exact: StepRange?,
+  // The stretch's size when its corrections were last worked out again.
+  refitted_at: Size,
+  // The latest position that needed no correction, to tell when the step has drifted. It's none
+  // once the limit is known to be at most ten times the jitter, since the step can't then drift
+  // far.
+  on_step_at: Size?,
+  // How often it has been refitted, and how many of those times it hadn't doubled. They're only for
+  // claims, and take no memory.
+  refits: ProofOnly<Int> = proof_only(0),
+  early_refits: ProofOnly<Int> = proof_only(0),
+}
+
+internal fn OpenStretch.new(first_index: Size, start: Int, limit: Int) -> OpenStretch {
+  proved require limit >= 0
+  claim never panics
+  claim corrections.push_packed.calls.size <= 1
+  claim result.stretch.given == [start] and result.stretch.first_index == first_index
+  claim result.limit == limit and result.fit.refits == 0
+
+  var stretch = Stretch(first_index, start, steps.unit_step)
+  _ = stretch.push(start)
+  proof ten_is_within_ten_jitters(stretch.given, 0)
+  fit = Fit {
+    allowed: steps.all_steps,
+    exact: steps.all_steps,
+    refitted_at: 0,
+    on_step_at: if limit > 10 { 0 } else { none },  // Jitter counts as at least 1.
+  }
+
+  OpenStretch { stretch, limit, fit }
+}
+
+// Adds a value that's above the last. Returns false, and changes nothing, if no step would keep
+// all the corrections within the limit.
+//
+// It's inline because it has two callers, and a call would make each append about 3% slower.
+internal inline fn OpenStretch.extend(edit self, value: Int) -> Bool {
+  proved require value > @stretch.given[@stretch.given.size - 1]
+  proved require @stretch.given.size < Size.largest()
+  claim never panics
+  claim steps.Terms.and_then.calls.size <= 128
+  claim Stretch.value.calls.size
+    <= if @stretch.was_refitted(old @stretch) { @stretch.given.size } else { 0 }
+  claim corrections.push_packed.calls.size
+    <= if @stretch.took_a_pass(old @stretch) {
+      8 * @stretch.given.size
+    } else if result {
+      1
+    } else {
+      0
+    }
+
+  claim @fit.refitted_at
+    == if @stretch.was_refitted(old @stretch) {
+      old @stretch.given.size
+    } else {
+      old @fit.refitted_at
+    }
+
+  claim if result {
+    @stretch.given == old @stretch.given + [value]
+  } else {
+    identical(self, old self) and no_step_fits(@stretch.given + [value], @limit)
+  }
+
+  claim if @stretch.was_refitted(old @stretch) {
+    @fit.refits == old @fit.refits + 1
+  } else {
+    @fit.refits == old @fit.refits and @stretch.widenings() >= (old @stretch).widenings()
+  }
+
+  claim @fit.refits < 280 + 9 * halvings(@stretch.given.size) by {
+    halvings_are_monotonic(@fit.refitted_at, @stretch.given.size)
+  }
+
+  claim result or @stretch.given.size >= 2
+  claim @stretch.first_index == old @stretch.first_index and @limit == old @limit
+
+  spec longer = @stretch.given + [value]
+  count = @stretch.size()
+  distance = i128(value) - @stretch.start
+  proof one_more_value(@stretch.given, value, @limit)
+  proof one_more_value(@stretch.given, value, 0)
+  @fit.allowed = @fit.allowed.narrowed(count, distance, @limit) else {
+    proof other_steps_fit_no_better(longer, @limit)
+    return false
+  }
+
+  proof steps.narrowing_stays_around(
+    old @fit.allowed,
+    @fit.allowed,
+    @stretch.current_step,
+    @fit.early_refits,
+  )
+  proof halvings_are_monotonic(count, count + 1)
+  if @fit.exact is some(exact) { @fit.exact = exact.narrowed(count, distance, 0) }
+
+  if @fit.exact is some(exact) {
+    // All of these steps give the same values so far, so there's nothing to work out again.
+    if not exact.has(@stretch.current_step) { @stretch.current_step = exact.simplest() }
+    proof steps.a_new_range_is_around_its_steps(@fit.allowed, @stretch.current_step)
+  } else if not @fit.allowed.has(@stretch.current_step) or @fit.has_drifted(@stretch, distance) {
+    has_doubled = count >= 2 * @fit.refitted_at
+    step = next_step(@fit.allowed, count, distance, has_doubled)
+    proof steps.a_new_range_has_not_shrunk(@fit.allowed)
+    proof steps.a_range_is_around_its_steps(@fit.allowed, step, @fit.early_refits)
+    proof steps.a_range_seldom_shrinks(@fit.allowed, count + 1, @fit.early_refits)
+    proof halvings_are_monotonic(@fit.refitted_at, if has_doubled { count / 2 } else { count })
+    @stretch = @stretch.with_step(step)
+    @fit.refitted_at = count
+    @fit.refits = proof_only(@fit.refits + 1)
+    @fit.early_refits = proof_only(@fit.early_refits + if has_doubled { 0 } else { 1 })
+
+    // A step that has to change so soon, or can't end at this value, shows that the limit is tight.
+    if not has_doubled or step.distance(count) != distance { @fit.on_step_at = none }
+  }
+
+  correction = @stretch.push(value)
+  if @fit.on_step_at is not none and correction == 0 { @fit.on_step_at = count }
+  proof drift_stays_small(old self, @stretch, @fit.on_step_at, @fit.allowed, value)
+  true
+}
+
+// Whether to give up a step that's still allowed, for one that ends at the next value, which is at
+// this distance from the start.
+//
+// With jitter of j, a step that ends at one value is within about 4j of all the others, up to twice
+// as far from the start. Past there, it's kept only while its corrections get no larger. So the
+// stretch at least doubles between two such changes.
+inline fn Fit.has_drifted(self, stretch: Stretch, distance: i128) -> Bool {
+  proved require @allowed.is_from_values(), stretch.given.size >= 1, 1 <= distance < 1 << 64
+  claim never panics
+  claim result
+    == (@on_step_at is some(position)
+      and stretch.given.size >= 2 * position
+      and not stretch.current_step.ratio()
+        .ends_near(stretch.given.size, distance, stretch.corrections.largest)
+      and can_end_at(@allowed, stretch.given.size, distance))
+
+  count = stretch.size()
+  @on_step_at is some(position)
+    and count >= 2 * position
+    and (distance - stretch.current_step.distance(count)).abs() > stretch.largest_correction()
+    and @allowed.narrowed(count, distance, 0) is not none
+}
+
+internal fn OpenStretch.close(take self) -> Stretch {
+  claim identical(result, old @stretch) and result.has_simplest_step()
+  claim result.is_near_every_clock()
+
+  proof step_is_simplest(self)
+  take @stretch
+}
+
+// Opens a stretch again with all its values, given the fit that it had when it was closed.
+internal fn Stretch.resumed(take self, fit: Fit, limit: Int) -> OpenStretch {
+  proved require fit.is_for(self, limit)
+  claim never panics
+  claim never allocates
+  claim identical(result.stretch, old self) and result.limit == limit
+
+  OpenStretch { stretch: self, limit, fit }
+}
+
+// The stretch as it was when it had just its first `count` values. The fit that it had then isn't
+// stored, and can't be told from a later one, so it's grown again from its start.
+internal fn Stretch.reopened(self, count: Size, limit: Int) -> OpenStretch {
+  proved require 1 <= count <= @given.size, @is_sound(limit)
+  claim never panics
+  claim OpenStretch.extend.calls.size < count
+  claim Stretch.value.calls.size < count * (281 + 9 * halvings(count))
+  claim result.stretch.given == @given[..count]
+  claim result.stretch.first_index == @first_index and result.limit == limit
+
+  spec most_refits = 280 + 9 * halvings(count)
+  var open = OpenStretch(@first_index, @start, limit)
+  for position in 1..count {
+    invariant Stretch.value.calls.size < position + open.fit.refits * count
+    invariant open.fit.refits < most_refits
+      and Stretch.value.calls.size + count < position + most_refits * count
+    invariant open.stretch.given == @given[..position]
+    invariant open.stretch.first_index == @first_index and open.limit == limit
+
+    proof halvings_are_monotonic(position + 1, count)
+
+    // There's room for this value to be read, even if it then costs a refit.
+    prove Stretch.value.calls.size + 1 + count < count * (281 + 9 * halvings(count))
+    prove fits(open.stretch.given + [@given[position]], @current_step.ratio(), limit)
+    if not open.extend(@value(position)) { panic("a stretch's own step fits its first values") }
+  }
+
+  open
+}
+
+// Chooses an allowed step. Each change costs a pass over the stretch, so changes have to be rare.
+//
+// A step that ends at the newest value is the best guess at the real rate. But it may be at the
+// edge of what's allowed, where the very next value could rule it out, so it's only tried when the
+// stretch has doubled. A step from the middle lasts until the range has shrunk by a fifth.
+fn next_step(allowed: StepRange, count: Size, distance: i128, has_doubled: Bool) -> Step {
+  proved require allowed.is_from_values(), count >= 1, 1 <= distance < 1 << 64
+  claim never panics
+  claim steps.Terms.and_then.calls.size <= 128
+  claim result.ratio().is_bounded()
+  claim allowed.contains(result.ratio()) and result.ratio().is_in_lowest_terms()
+  claim if has_doubled and can_end_at(allowed, count, distance) {
+    result.ratio().rounded(count) == distance
+  }
+
+  claim has_doubled or every shrinks: Size {
+    if allowed.has_shrunk(shrinks) { allowed.is_around(result, shrinks + 1) }
+  }
+
+  if has_doubled and allowed.narrowed(count, distance, 0) is some(on_target) {
+    return on_target.simplest()
+  }
+
+  middle = allowed.middle()
+  step = middle.simplest()
+  proof steps.a_central_step_gains_a_shrink(allowed, middle, step)
+  step
+}
+
+// The claims are written in terms of these definitions.
+
+// Whether all that it says is true of this stretch, with this limit.
+internal spec fn Fit.is_for(self, stretch: Stretch, limit: Int) -> Bool {
+  stretch.is_sound(limit)
+    and stretch.current_step.ratio().is_in_lowest_terms()
+    and @knows_every_step(stretch, limit)
+    and @has_seldom_refitted(stretch)
+    and @bounds_the_drift(stretch, limit)
+}
+
+spec fn Fit.knows_every_step(self, stretch: Stretch, limit: Int) -> Bool {
+  @allowed.is_from_values()
+    and (every step: Ratio {
+      @allowed.contains(step)
+        == (steps.all_steps.contains(step) and fits(stretch.given, step, limit))
+    })
+    and if @exact is some(exact) {
+      stretch.corrections.largest == 0
+        and exact.is_from_values()
+        and exact.has_none_simpler(stretch.current_step.ratio())
+        and every step: Ratio {
+          exact.contains(step) == (steps.all_steps.contains(step) and fits(stretch.given, step, 0))
+        }
+    } else {
+      every step: Ratio {
+        not (steps.all_steps.contains(step) and fits(stretch.given, step, 0))
+      }
+    }
+}
+
+// Each refit either follows a doubling, or uses up a fifth of the allowed steps.
+spec fn Fit.has_seldom_refitted(self, stretch: Stretch) -> Bool {
+  0 <= @early_refits <= @refits <= @refitted_at < stretch.given.size
+    and @refits <= @early_refits + halvings(@refitted_at)
+    and @early_refits <= steps.most_shrinks(stretch.given.size)
+    and @allowed.is_around(stretch.current_step, @early_refits)
+    and @allowed.largest_denominator() <= 2 * stretch.given.size
+    and (@exact is none or @refits == 0)
+}
+
+// Either the step is watched for drift, or the limit does that job.
+spec fn Fit.bounds_the_drift(self, stretch: Stretch, limit: Int) -> Bool {
+  stretch.is_near_every_clock()
+    and if @on_step_at is some(position) {
+      @refitted_at <= position < stretch.given.size
+        and stretch.correction(position) == 0
+        and @early_refits == 0
+    } else {
+      is_within_ten_jitters(limit, stretch.given)
+    }
+}
+
+// Whether one of these steps goes just this distance when it's taken `count` times.
+spec fn can_end_at(allowed: StepRange, count: Int, distance: Int) -> Bool {
+  opaque
+
+  any step: Ratio {
+    allowed.contains(step) and step.ends_near(count, distance, 0)
+  }
+}
+
+// Whether it has corrections, and another step than it had before.
+spec fn Stretch.was_refitted(self, before: Stretch) -> Bool {
+  @corrections.largest > 0 and @current_step != before.current_step
+}
+
+// Whether it was refitted, or has wider corrections than it had before.
+internal spec fn Stretch.took_a_pass(self, before: Stretch) -> Bool {
+  @was_refitted(before) or @widenings() > before.widenings()
+}
