@@ -270,11 +270,11 @@ writes. They don't cover its other work, such as the search among the stretches,
 - `append` reads no values and writes one correction, unless it changes the step of a stretch with
   corrections, or needs wider ones. Then it makes at most one read and 8 writes for each value in
   that stretch. Choosing a step takes at most 128 terms of a continued fraction.
-- While a stretch has corrections, its step changes at most 280 times, plus 9 for each bit in its
+- While a stretch has corrections, its step changes at most 276 times, plus 9 for each bit in its
   size. Between two changes, its corrections get wider at most 6 times. Taking back may grow the
   last stretch again, which starts these counts again.
 - `take_back` goes over only the kept values of the stretch that's then the last. If there's just
-  one stretch, that's the whole axis. For each of those values it makes at most 281 reads, plus 9
+  one stretch, that's the whole axis. For each of those values it makes at most 278 reads, plus 9
   for each bit in their count.
 - If the latest change was an append that started a stretch, `take_back(1)` reads at most one value,
   and writes no corrections.

@@ -18,16 +18,11 @@ internal type Fit {
   allowed: StepRange,
   // The steps that need no corrections at all, while there are any.
   exact: StepRange?,
-  // The stretch's size when its corrections were last worked out again.
-  refitted_at: Size,
+  refits: Refits,
   // The latest position that needed no correction, to tell when the step has drifted. It's none
   // once the limit is known to be at most ten times the jitter, since the step can't then drift
   // far.
   on_step_at: Size?,
-  // How often it has been refitted, and how many of those times it hadn't doubled. They're only for
-  // claims, and take no memory.
-  refits: ProofOnly<Int> = proof_only(0),
-  early_refits: ProofOnly<Int> = proof_only(0),
 }
 
 internal fn OpenStretch.new(first_index: Size, start: Int, limit: Int) -> OpenStretch {
@@ -35,7 +30,7 @@ internal fn OpenStretch.new(first_index: Size, start: Int, limit: Int) -> OpenSt
   claim never panics
   claim corrections.push_packed.calls.size <= 1
   claim result.stretch.given == [start] and result.stretch.first_index == first_index
-  claim result.limit == limit and result.fit.refits == 0
+  claim result.limit == limit and result.fit.refits.total == 0
 
   var stretch = Stretch(first_index, start, steps.unit_step)
   _ = stretch.push(start)
@@ -43,7 +38,7 @@ internal fn OpenStretch.new(first_index: Size, start: Int, limit: Int) -> OpenSt
   fit = Fit {
     allowed: steps.all_steps,
     exact: steps.all_steps,
-    refitted_at: 0,
+    refits: Refits {},
     on_step_at: if limit > 10 { 0 } else { none },  // Jitter counts as at least 1.
   }
 
@@ -70,11 +65,11 @@ internal inline fn OpenStretch.extend(edit self, value: Int) -> Bool {
       0
     }
 
-  claim @fit.refitted_at
+  claim @fit.refits.size_at_latest
     == if @stretch.was_refitted(old @stretch) {
       old @stretch.given.size
     } else {
-      old @fit.refitted_at
+      old @fit.refits.size_at_latest
     }
 
   claim if result {
@@ -84,13 +79,14 @@ internal inline fn OpenStretch.extend(edit self, value: Int) -> Bool {
   }
 
   claim if @stretch.was_refitted(old @stretch) {
-    @fit.refits == old @fit.refits + 1
+    @fit.refits.total == old @fit.refits.total + 1
   } else {
-    @fit.refits == old @fit.refits and @stretch.widenings() >= (old @stretch).widenings()
+    @fit.refits.total == old @fit.refits.total
+      and @stretch.widenings() >= (old @stretch).widenings()
   }
 
-  claim @fit.refits < 280 + 9 * halvings(@stretch.given.size) by {
-    halvings_are_monotonic(@fit.refitted_at, @stretch.given.size)
+  claim @fit.refits.total <= most_refits(@stretch.given.size) by {
+    halvings_are_monotonic(@fit.refits.size_at_latest, @stretch.given.size)
   }
 
   claim result or @stretch.given.size >= 2
@@ -110,7 +106,7 @@ internal inline fn OpenStretch.extend(edit self, value: Int) -> Bool {
     old @fit.allowed,
     @fit.allowed,
     @stretch.current_step,
-    @fit.early_refits,
+    @fit.refits.early,
   )
   proof halvings_are_monotonic(count, count + 1)
   if @fit.exact is some(exact) { @fit.exact = exact.narrowed(count, distance, 0) }
@@ -120,16 +116,13 @@ internal inline fn OpenStretch.extend(edit self, value: Int) -> Bool {
     if not exact.has(@stretch.current_step) { @stretch.current_step = exact.simplest() }
     proof steps.a_new_range_is_around_its_steps(@fit.allowed, @stretch.current_step)
   } else if not @fit.allowed.has(@stretch.current_step) or @fit.has_drifted(@stretch, distance) {
-    has_doubled = count >= 2 * @fit.refitted_at
+    has_doubled = @fit.refits.has_doubled(count)
     step = next_step(@fit.allowed, count, distance, has_doubled)
     proof steps.a_new_range_has_not_shrunk(@fit.allowed)
-    proof steps.a_range_is_around_its_steps(@fit.allowed, step, @fit.early_refits)
-    proof steps.a_range_seldom_shrinks(@fit.allowed, count + 1, @fit.early_refits)
-    proof halvings_are_monotonic(@fit.refitted_at, if has_doubled { count / 2 } else { count })
+    proof steps.a_range_is_around_its_steps(@fit.allowed, step, @fit.refits.early)
+    proof steps.a_range_seldom_shrinks(@fit.allowed, count + 1, @fit.refits.early)
     @stretch = @stretch.with_step(step)
-    @fit.refitted_at = count
-    @fit.refits = proof_only(@fit.refits + 1)
-    @fit.early_refits = proof_only(@fit.early_refits + if has_doubled { 0 } else { 1 })
+    @fit.refits.record(count)
 
     // A step that has to change so soon, or can't end at this value, shows that the limit is tight.
     if not has_doubled or step.distance(count) != distance { @fit.on_step_at = none }
@@ -188,57 +181,27 @@ internal fn Stretch.reopened(self, count: Size, limit: Int) -> OpenStretch {
   proved require 1 <= count <= @given.size, @is_sound(limit)
   claim never panics
   claim OpenStretch.extend.calls.size < count
-  claim Stretch.value.calls.size < count * (281 + 9 * halvings(count))
+  claim Stretch.value.calls.size < most_reads_to_regrow(count)
   claim result.stretch.given == @given[..count]
   claim result.stretch.first_index == @first_index and result.limit == limit
 
-  spec most_refits = 280 + 9 * halvings(count)
   var open = OpenStretch(@first_index, @start, limit)
   for position in 1..count {
-    invariant Stretch.value.calls.size < position + open.fit.refits * count
-    invariant open.fit.refits < most_refits
-      and Stretch.value.calls.size + count < position + most_refits * count
+    invariant Stretch.value.calls.size < position + open.fit.refits.total * count
+    invariant open.fit.refits.total <= most_refits(count)
+      and Stretch.value.calls.size < position + most_refits(count) * count
     invariant open.stretch.given == @given[..position]
     invariant open.stretch.first_index == @first_index and open.limit == limit
 
     proof halvings_are_monotonic(position + 1, count)
 
     // There's room for this value to be read, even if it then costs a refit.
-    prove Stretch.value.calls.size + 1 + count < count * (281 + 9 * halvings(count))
+    prove Stretch.value.calls.size + 1 + count < most_reads_to_regrow(count)
     prove fits(open.stretch.given + [@given[position]], @current_step.ratio(), limit)
     if not open.extend(@value(position)) { panic("a stretch's own step fits its first values") }
   }
 
   open
-}
-
-// Chooses an allowed step. Each change costs a pass over the stretch, so changes have to be rare.
-//
-// A step that ends at the newest value is the best guess at the real rate. But it may be at the
-// edge of what's allowed, where the very next value could rule it out, so it's only tried when the
-// stretch has doubled. A step from the middle lasts until the range has shrunk by a fifth.
-fn next_step(allowed: StepRange, count: Size, distance: i128, has_doubled: Bool) -> Step {
-  proved require allowed.is_from_values(), count >= 1, 1 <= distance < 1 << 64
-  claim never panics
-  claim steps.Terms.and_then.calls.size <= 128
-  claim result.ratio().is_bounded()
-  claim allowed.contains(result.ratio()) and result.ratio().is_in_lowest_terms()
-  claim if has_doubled and can_end_at(allowed, count, distance) {
-    result.ratio().rounded(count) == distance
-  }
-
-  claim has_doubled or every shrinks: Size {
-    if allowed.has_shrunk(shrinks) { allowed.is_around(result, shrinks + 1) }
-  }
-
-  if has_doubled and allowed.narrowed(count, distance, 0) is some(on_target) {
-    return on_target.simplest()
-  }
-
-  middle = allowed.middle()
-  step = middle.simplest()
-  proof steps.a_central_step_gains_a_shrink(allowed, middle, step)
-  step
 }
 
 // The claims are written in terms of these definitions.
@@ -248,7 +211,9 @@ internal spec fn Fit.is_for(self, stretch: Stretch, limit: Int) -> Bool {
   stretch.is_sound(limit)
     and stretch.current_step.ratio().is_in_lowest_terms()
     and @knows_every_step(stretch, limit)
-    and @has_seldom_refitted(stretch)
+    and @refits.are_rare(stretch.given.size, stretch.current_step, @allowed)
+    and @allowed.largest_denominator() <= 2 * stretch.given.size
+    and (@exact is none or @refits.total == 0)
     and @bounds_the_drift(stretch, limit)
 }
 
@@ -272,23 +237,13 @@ spec fn Fit.knows_every_step(self, stretch: Stretch, limit: Int) -> Bool {
     }
 }
 
-// Each refit either follows a doubling, or uses up a fifth of the allowed steps.
-spec fn Fit.has_seldom_refitted(self, stretch: Stretch) -> Bool {
-  0 <= @early_refits <= @refits <= @refitted_at < stretch.given.size
-    and @refits <= @early_refits + halvings(@refitted_at)
-    and @early_refits <= steps.most_shrinks(stretch.given.size)
-    and @allowed.is_around(stretch.current_step, @early_refits)
-    and @allowed.largest_denominator() <= 2 * stretch.given.size
-    and (@exact is none or @refits == 0)
-}
-
 // Either the step is watched for drift, or the limit does that job.
 spec fn Fit.bounds_the_drift(self, stretch: Stretch, limit: Int) -> Bool {
   stretch.is_near_every_clock()
     and if @on_step_at is some(position) {
-      @refitted_at <= position < stretch.given.size
+      @refits.size_at_latest <= position < stretch.given.size
         and stretch.correction(position) == 0
-        and @early_refits == 0
+        and @refits.early == 0
     } else {
       is_within_ten_jitters(limit, stretch.given)
     }

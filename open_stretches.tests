@@ -11,7 +11,8 @@ fn expect_same(open: OpenStretch, before: OpenStretch) {
   expect open.limit == before.limit
   (fit, earlier_fit) = (open.fit, before.fit)
   expect fit.allowed == earlier_fit.allowed and fit.exact == earlier_fit.exact
-  expect fit.refitted_at == earlier_fit.refitted_at and fit.on_step_at == earlier_fit.on_step_at
+  expect fit.refits.size_at_latest == earlier_fit.refits.size_at_latest
+    and fit.on_step_at == earlier_fit.on_step_at
   (after, earlier) = (open.stretch, before.stretch)
   expect after.first_index == earlier.first_index and after.start == earlier.start
   expect after.current_step == earlier.current_step and after.corrections == earlier.corrections
@@ -77,7 +78,7 @@ test "values that keep ruling out the step cause few passes over the stretch" {
   var open = OpenStretch(0, 0, 20), passes = 0
   for k in 1..20_000 {
     is_refitted = open.refits_for(1000 * k + if k >= 100 { slip } else { 0 }) else break
-    expect is_refitted == (open.fit.refitted_at == k)
+    expect is_refitted == (open.fit.refits.size_at_latest == k)
     if is_refitted { passes += 1 }
   }
 

@@ -193,7 +193,7 @@ pub fn Axis.take_back(edit self, n: Int) fails CannotTakeBack {
 
   // Its work on values depends only on how many are kept after those stretches.
   claim OpenStretch.extend.calls.size <= @open_size()
-  claim Stretch.value.calls.size <= @open_size() * (281 + 9 * halvings(@open_size()))
+  claim Stretch.value.calls.size <= stretches.most_reads_to_regrow(@open_size())
 
   // Taking back a value that has just started a stretch goes over no others, however many there
   // are.

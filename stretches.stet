@@ -1,6 +1,6 @@
 // One evenly stepped run of values. open_stretches.stet says how the last one grows.
 
-part open_stretches, proofs/stretches, proofs/open_stretches
+part open_stretches, refits, proofs/stretches, proofs/open_stretches
 
 import ./corrections { Corrections }
 import ./steps { Ratio, Step, StepRange, halvings, halvings_are_monotonic }

@@ -37,8 +37,16 @@ internal spec fn StepRange.is_central_in(self, outer: StepRange) -> Bool {
   }
 }
 
-// The most times that the range of a stretch of this size can have shrunk.
-internal spec fn most_shrinks(size: Int) -> Int { 279 + 8 * halvings(size) }
+// The most times that the range of a stretch of this size can have shrunk, which comes to 276, plus
+// 8 for each bit in the size.
+//
+// The range starts under 2^66 wide. Its ends have denominators of at most 2 * size, so it's always
+// at least 1 / (2 * size)^2 wide. That limits how often it can halve, and any four shrinks halve
+// it.
+internal spec fn most_shrinks(size: Int) -> Int {
+  most_halvings = 66 + 2 * (halvings(size) + 1)
+  4 * (most_halvings + 1)
+}
 
 internal proof fn a_new_range_is_around_its_steps(range: StepRange, step: Step) {
   require range.is_from_values(), range.contains(step.ratio())
