@@ -19,10 +19,7 @@ internal type Fit {
   // The steps that need no corrections at all, while there are any.
   exact: StepRange?,
   refits: Refits,
-  // The latest position that needed no correction, to tell when the step has drifted. It's none
-  // once the limit is known to be at most ten times the jitter, since the step can't then drift
-  // far.
-  on_step_at: Size?,
+  drift: DriftWatch,
 }
 
 internal fn OpenStretch.new(first_index: Size, start: Int, limit: Int) -> OpenStretch {
@@ -39,7 +36,7 @@ internal fn OpenStretch.new(first_index: Size, start: Int, limit: Int) -> OpenSt
     allowed: steps.all_steps,
     exact: steps.all_steps,
     refits: Refits {},
-    on_step_at: if limit > 10 { 0 } else { none },  // Jitter counts as at least 1.
+    drift: DriftWatch.for_limit(limit),
   }
 
   OpenStretch { stretch, limit, fit }
@@ -115,7 +112,8 @@ internal inline fn OpenStretch.extend(edit self, value: Int) -> Bool {
     // All of these steps give the same values so far, so there's nothing to work out again.
     if not exact.has(@stretch.current_step) { @stretch.current_step = exact.simplest() }
     proof steps.a_new_range_is_around_its_steps(@fit.allowed, @stretch.current_step)
-  } else if not @fit.allowed.has(@stretch.current_step) or @fit.has_drifted(@stretch, distance) {
+  } else if not @fit.allowed.has(@stretch.current_step)
+      or @fit.drift.sees_drift(@stretch, @fit.allowed, distance) {
     has_doubled = @fit.refits.has_doubled(count)
     step = next_step(@fit.allowed, count, distance, has_doubled)
     proof steps.a_new_range_has_not_shrunk(@fit.allowed)
@@ -125,36 +123,13 @@ internal inline fn OpenStretch.extend(edit self, value: Int) -> Bool {
     @fit.refits.record(count)
 
     // A step that has to change so soon, or can't end at this value, shows that the limit is tight.
-    if not has_doubled or step.distance(count) != distance { @fit.on_step_at = none }
+    if not has_doubled or step.distance(count) != distance { @fit.drift = :off }
   }
 
   correction = @stretch.push(value)
-  if @fit.on_step_at is not none and correction == 0 { @fit.on_step_at = count }
-  proof drift_stays_small(old self, @stretch, @fit.on_step_at, @fit.allowed, value)
+  @fit.drift.record(count, correction)
+  proof drift_stays_small(old self, @stretch, @fit.drift, @fit.allowed, value)
   true
-}
-
-// Whether to give up a step that's still allowed, for one that ends at the next value, which is at
-// this distance from the start.
-//
-// With jitter of j, a step that ends at one value is within about 4j of all the others, up to twice
-// as far from the start. Past there, it's kept only while its corrections get no larger. So the
-// stretch at least doubles between two such changes.
-inline fn Fit.has_drifted(self, stretch: Stretch, distance: i128) -> Bool {
-  proved require @allowed.is_from_values(), stretch.given.size >= 1, 1 <= distance < 1 << 64
-  claim never panics
-  claim result
-    == (@on_step_at is some(position)
-      and stretch.given.size >= 2 * position
-      and not stretch.current_step.ratio()
-        .ends_near(stretch.given.size, distance, stretch.corrections.largest)
-      and can_end_at(@allowed, stretch.given.size, distance))
-
-  count = stretch.size()
-  @on_step_at is some(position)
-    and count >= 2 * position
-    and (distance - stretch.current_step.distance(count)).abs() > stretch.largest_correction()
-    and @allowed.narrowed(count, distance, 0) is not none
 }
 
 internal fn OpenStretch.close(take self) -> Stretch {
@@ -214,7 +189,8 @@ internal spec fn Fit.is_for(self, stretch: Stretch, limit: Int) -> Bool {
     and @refits.are_rare(stretch.given.size, stretch.current_step, @allowed)
     and @allowed.largest_denominator() <= 2 * stretch.given.size
     and (@exact is none or @refits.total == 0)
-    and @bounds_the_drift(stretch, limit)
+    and stretch.is_near_every_clock()
+    and @drift.is_for(stretch, @refits, limit)
 }
 
 spec fn Fit.knows_every_step(self, stretch: Stretch, limit: Int) -> Bool {
@@ -235,27 +211,6 @@ spec fn Fit.knows_every_step(self, stretch: Stretch, limit: Int) -> Bool {
         not (steps.all_steps.contains(step) and fits(stretch.given, step, 0))
       }
     }
-}
-
-// Either the step is watched for drift, or the limit does that job.
-spec fn Fit.bounds_the_drift(self, stretch: Stretch, limit: Int) -> Bool {
-  stretch.is_near_every_clock()
-    and if @on_step_at is some(position) {
-      @refits.size_at_latest <= position < stretch.given.size
-        and stretch.correction(position) == 0
-        and @refits.early == 0
-    } else {
-      is_within_ten_jitters(limit, stretch.given)
-    }
-}
-
-// Whether one of these steps goes just this distance when it's taken `count` times.
-spec fn can_end_at(allowed: StepRange, count: Int, distance: Int) -> Bool {
-  opaque
-
-  any step: Ratio {
-    allowed.contains(step) and step.ends_near(count, distance, 0)
-  }
 }
 
 // Whether it has corrections, and another step than it had before.

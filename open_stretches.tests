@@ -12,7 +12,7 @@ fn expect_same(open: OpenStretch, before: OpenStretch) {
   (fit, earlier_fit) = (open.fit, before.fit)
   expect fit.allowed == earlier_fit.allowed and fit.exact == earlier_fit.exact
   expect fit.refits.size_at_latest == earlier_fit.refits.size_at_latest
-    and fit.on_step_at == earlier_fit.on_step_at
+    and fit.drift == earlier_fit.drift
   (after, earlier) = (open.stretch, before.stretch)
   expect after.first_index == earlier.first_index and after.start == earlier.start
   expect after.current_step == earlier.current_step and after.corrections == earlier.corrections

@@ -1,6 +1,7 @@
 // One evenly stepped run of values. open_stretches.stet says how the last one grows.
 
-part open_stretches, refits, proofs/stretches, proofs/open_stretches
+part open_stretches, refits, drift
+part proofs/stretches, proofs/open_stretches, proofs/drift
 
 import ./corrections { Corrections }
 import ./steps { Ratio, Step, StepRange, halvings, halvings_are_monotonic }
