@@ -10,17 +10,8 @@ internal type OpenStretch {
 }
   claim @fit.is_for(@stretch, @limit)
 
-// What a stretch needs in order to grow, which takes the same room however long it is. It knows
-// every step that fits the values, and not just the one in use, so whether another value fits takes
-// two comparisons.
-internal type Fit {
-  // The steps that keep every correction within the limit.
-  allowed: StepRange,
-  // The steps that need no corrections at all, while there are any.
-  exact: StepRange?,
-  refits: Refits,
-  drift: DriftWatch,
-}
+// What a stretch needs in order to grow, which takes the same room however long it is.
+internal type Fit { fitting: FittingSteps, refits: Refits, drift: DriftWatch }
 
 internal fn OpenStretch.new(first_index: Size, start: Int, limit: Int) -> OpenStretch {
   proved require limit >= 0
@@ -32,13 +23,7 @@ internal fn OpenStretch.new(first_index: Size, start: Int, limit: Int) -> OpenSt
   var stretch = Stretch(first_index, start, steps.unit_step)
   _ = stretch.push(start)
   proof ten_is_within_ten_jitters(stretch.given, 0)
-  fit = Fit {
-    allowed: steps.all_steps,
-    exact: steps.all_steps,
-    refits: Refits {},
-    drift: DriftWatch.for_limit(limit),
-  }
-
+  fit = Fit { fitting: FittingSteps {}, refits: Refits {}, drift: DriftWatch.for_limit(limit) }
   OpenStretch { stretch, limit, fit }
 }
 
@@ -89,46 +74,28 @@ internal inline fn OpenStretch.extend(edit self, value: Int) -> Bool {
   claim result or @stretch.given.size >= 2
   claim @stretch.first_index == old @stretch.first_index and @limit == old @limit
 
-  spec longer = @stretch.given + [value]
-  count = @stretch.size()
+  if not @fit.fitting.narrow(@stretch, value, @limit) { return false }
+
+  position = @stretch.size()
   distance = i128(value) - @stretch.start
-  proof one_more_value(@stretch.given, value, @limit)
-  proof one_more_value(@stretch.given, value, 0)
-  @fit.allowed = @fit.allowed.narrowed(count, distance, @limit) else {
-    proof other_steps_fit_no_better(longer, @limit)
-    return false
-  }
-
-  proof steps.narrowing_stays_around(
-    old @fit.allowed,
-    @fit.allowed,
-    @stretch.current_step,
-    @fit.refits.early,
-  )
-  proof halvings_are_monotonic(count, count + 1)
-  if @fit.exact is some(exact) { @fit.exact = exact.narrowed(count, distance, 0) }
-
-  if @fit.exact is some(exact) {
+  proof narrowing_keeps_refits_rare(old self, @fit.fitting.allowed)
+  if @fit.fitting.exact is some(exact) {
     // All of these steps give the same values so far, so there's nothing to work out again.
     if not exact.has(@stretch.current_step) { @stretch.current_step = exact.simplest() }
-    proof steps.a_new_range_is_around_its_steps(@fit.allowed, @stretch.current_step)
-  } else if not @fit.allowed.has(@stretch.current_step)
-      or @fit.drift.sees_drift(@stretch, @fit.allowed, distance) {
-    has_doubled = @fit.refits.has_doubled(count)
-    step = next_step(@fit.allowed, count, distance, has_doubled)
-    proof steps.a_new_range_has_not_shrunk(@fit.allowed)
-    proof steps.a_range_is_around_its_steps(@fit.allowed, step, @fit.refits.early)
-    proof steps.a_range_seldom_shrinks(@fit.allowed, count + 1, @fit.refits.early)
-    @stretch = @stretch.with_step(step)
-    @fit.refits.record(count)
-
-    // A step that has to change so soon, or can't end at this value, shows that the limit is tight.
-    if not has_doubled or step.distance(count) != distance { @fit.drift = :off }
+    proof steps.a_new_range_is_around_its_steps(@fit.fitting.allowed, @stretch.current_step)
+  } else if @fit.needs_refit(@stretch, distance) {
+    @fit.refit(edit @stretch, distance)
+    prove @stretch.current_step != old @stretch.current_step
   }
 
+  prove @fit.fitting.allowed.contains(@stretch.current_step.ratio())
+  prove fits(old @stretch.given + [value], @stretch.current_step.ratio(), @limit)
+  prove @stretch.current_step.ratio().ends_near(position, distance, @limit)
+  prove @stretch.corrections.largest <= @limit
   correction = @stretch.push(value)
-  @fit.drift.record(count, correction)
-  proof drift_stays_small(old self, @stretch, @fit.drift, @fit.allowed, value)
+  prove (@stretch.corrections.largest > 0) == (@fit.fitting.exact is none)
+  @fit.drift.record(position, correction)
+  proof drift_stays_small(old self, @stretch, @fit.drift, @fit.fitting.allowed, value)
   true
 }
 
@@ -185,31 +152,14 @@ internal fn Stretch.reopened(self, count: Size, limit: Int) -> OpenStretch {
 internal spec fn Fit.is_for(self, stretch: Stretch, limit: Int) -> Bool {
   stretch.is_sound(limit)
     and stretch.current_step.ratio().is_in_lowest_terms()
-    and @knows_every_step(stretch, limit)
-    and @refits.are_rare(stretch.given.size, stretch.current_step, @allowed)
-    and @allowed.largest_denominator() <= 2 * stretch.given.size
-    and (@exact is none or @refits.total == 0)
+    and @fitting.are_for(stretch.given, limit)
+    and @refits.are_rare(stretch.given.size, stretch.current_step, @fitting.allowed)
     and stretch.is_near_every_clock()
     and @drift.is_for(stretch, @refits, limit)
-}
-
-spec fn Fit.knows_every_step(self, stretch: Stretch, limit: Int) -> Bool {
-  @allowed.is_from_values()
-    and (every step: Ratio {
-      @allowed.contains(step)
-        == (steps.all_steps.contains(step) and fits(stretch.given, step, limit))
-    })
-    and if @exact is some(exact) {
+    and if @fitting.exact is some(exact) {
       stretch.corrections.largest == 0
-        and exact.is_from_values()
         and exact.has_none_simpler(stretch.current_step.ratio())
-        and every step: Ratio {
-          exact.contains(step) == (steps.all_steps.contains(step) and fits(stretch.given, step, 0))
-        }
-    } else {
-      every step: Ratio {
-        not (steps.all_steps.contains(step) and fits(stretch.given, step, 0))
-      }
+        and @refits.total == 0
     }
 }
 

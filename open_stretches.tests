@@ -10,7 +10,7 @@ fn grown(values: [Int], limit: Int) -> OpenStretch {
 fn expect_same(open: OpenStretch, before: OpenStretch) {
   expect open.limit == before.limit
   (fit, earlier_fit) = (open.fit, before.fit)
-  expect fit.allowed == earlier_fit.allowed and fit.exact == earlier_fit.exact
+  expect fit.fitting == earlier_fit.fitting
   expect fit.refits.size_at_latest == earlier_fit.refits.size_at_latest
     and fit.drift == earlier_fit.drift
   (after, earlier) = (open.stretch, before.stretch)

@@ -32,6 +32,60 @@ fn Refits.record(edit self, size: Size) {
   @early = proof_only(@early + if is_early { 1 } else { 0 })
 }
 
+// Whether a stretch with corrections needs another step before it takes its next value, which is at
+// this distance from its start. The fitting steps have already been narrowed for that value.
+inline fn Fit.needs_refit(self, stretch: Stretch, distance: i128) -> Bool {
+  proved require @fitting.allowed.is_from_values(), stretch.given.size >= 1, 1 <= distance < 1 << 64
+
+  not @fitting.allowed.has(stretch.current_step)
+    or @drift.sees_drift(stretch, @fitting.allowed, distance)
+}
+
+// Gives a stretch an allowed step, for a next value that's at this distance from its start.
+fn Fit.refit(edit self, edit stretch: Stretch, distance: i128) {
+  spec allowed = old @fitting.allowed
+  spec values = old stretch.given
+
+  proved require values.size > @refits.size_at_latest, values[0] == stretch.start
+  proved require 1 <= distance < 1 << 64
+  proved require allowed.is_from_values(), allowed.largest_denominator() <= 2 * (values.size + 1)
+  proved require allowed.has_shrunk(@refits.early)
+  proved require every step: Ratio {
+    if allowed.contains(step) { fits(values, step, Int.max_value()) }
+  }
+
+  claim never panics
+  claim steps.Terms.and_then.calls.size <= 128
+  claim Stretch.value.calls.size <= values.size
+  claim corrections.push_packed.calls.size <= 7 * values.size
+  claim stretch.is_refit_of(old stretch) and identical(@fitting, old @fitting)
+  claim allowed.contains(stretch.current_step.ratio())
+  claim stretch.current_step.ratio().is_in_lowest_terms()
+  claim @refits.size_at_latest == values.size and @refits.total == old @refits.total + 1
+  claim @refits.are_rare(values.size + 1, stretch.current_step, allowed)
+
+  // The watch for drift goes on just when the stretch has doubled and the step ends at the value.
+  claim if values.size >= 2 * old @refits.size_at_latest
+      and can_end_at(allowed, values.size, distance) {
+    stretch.current_step.ratio().rounded(values.size) == distance
+      and @drift == old @drift
+      and @refits.early == old @refits.early
+  } else {
+    @drift is :off
+  }
+
+  count = stretch.size()
+  has_doubled = @refits.has_doubled(count)
+  step = next_step(@fitting.allowed, count, distance, has_doubled)
+  proof steps.a_range_is_around_its_steps(allowed, step, @refits.early)
+  proof steps.a_range_seldom_shrinks(allowed, count + 1, @refits.early)
+  stretch = stretch.with_step(step)
+  @refits.record(count)
+
+  // A step that has to change so soon, or can't end at this value, shows that the limit is tight.
+  if not has_doubled or step.distance(count) != distance { @drift = :off }
+}
+
 // Chooses an allowed step.
 //
 // A step that ends at the newest value is the best guess at the real rate. But it may be at the

@@ -1,6 +1,6 @@
 // One evenly stepped run of values. open_stretches.stet says how the last one grows.
 
-part open_stretches, refits, drift
+part open_stretches, fitting_steps, refits, drift
 part proofs/stretches, proofs/open_stretches, proofs/drift
 
 import ./corrections { Corrections }
@@ -159,11 +159,7 @@ fn Stretch.with_step(self, step: Step) -> Stretch {
   claim never panics
   claim Stretch.value.calls.size <= @given.size
   claim corrections.push_packed.calls.size <= 7 * @given.size
-  claim result.given == @given and result.first_index == @first_index and result.start == @start
-  claim result.current_step == step
-  claim every limit: Int {
-    if fits(@given, step.ratio(), limit) { result.corrections.largest <= limit }
-  }
+  claim result.current_step == step and result.is_refit_of(self)
 
   var refitted = Stretch(@first_index, @start, step)
   for position in 0..@size() {
@@ -200,6 +196,16 @@ internal spec fn splits_at(values: [Int], target: Int, count: Int) -> Bool {
 // Whether it has values, they rise from its start, and no correction is beyond the limit.
 internal spec fn Stretch.is_sound(self, limit: Int) -> Bool {
   @given.size >= 1 and @given[0] == @start and is_rising(@given) and @corrections.largest <= limit
+}
+
+// Whether it has the same values as the other, with no larger corrections than its own step needs.
+spec fn Stretch.is_refit_of(self, other: Stretch) -> Bool {
+  @given == other.given
+    and @first_index == other.first_index
+    and @start == other.start
+    and every limit: Int {
+      if fits(other.given, @current_step.ratio(), limit) { @corrections.largest <= limit }
+    }
 }
 
 // How many positions the corrections' whole range can span. That's 0 if there are none, and 1 if

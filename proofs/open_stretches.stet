@@ -1,4 +1,4 @@
-// Lemmas for the claims in open_stretches.stet.
+// Lemmas for the claims in open_stretches.stet and fitting_steps.stet.
 
 part of stretches
 
@@ -7,6 +7,23 @@ internal proof fn step_is_simplest(open: OpenStretch) {
 
   other_steps_fit_no_better(open.stretch.given, 0)
   unfold open.stretch.has_simplest_step()
+}
+
+// A step is only given up once it's no longer allowed, or while there has been no early refit.
+// Either way, the allowed steps have by then lost a fifth for each early refit.
+proof fn narrowing_keeps_refits_rare(open: OpenStretch, kept: StepRange) {
+  spec refits = open.fit.refits
+  spec step = open.stretch.current_step
+  spec size = open.stretch.given.size
+
+  require kept.is_within(open.fit.fitting.allowed), kept.is_from_values()
+
+  claim refits.are_rare(size + 1, step, kept)
+  claim if not kept.contains(step.ratio()) or refits.early == 0 { kept.has_shrunk(refits.early) }
+
+  steps.narrowing_stays_around(open.fit.fitting.allowed, kept, step, refits.early)
+  steps.a_new_range_has_not_shrunk(kept)
+  halvings_are_monotonic(size, size + 1)
 }
 
 proof fn one_more_value(values: [Int], value: Int, limit: Int) {
