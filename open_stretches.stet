@@ -107,8 +107,8 @@ internal fn OpenStretch.close(take self) -> Stretch {
   take @stretch
 }
 
-// Opens a stretch again with all its values, given the fit that it had when it was closed.
-internal fn Stretch.resumed(take self, fit: Fit, limit: Int) -> OpenStretch {
+// Opens a stretch again in constant time, given the fit that was saved when it was closed.
+internal fn Stretch.with_saved_fit(take self, fit: Fit, limit: Int) -> OpenStretch {
   proved require fit.is_for(self, limit)
   claim never panics
   claim never allocates
@@ -118,8 +118,9 @@ internal fn Stretch.resumed(take self, fit: Fit, limit: Int) -> OpenStretch {
 }
 
 // The stretch as it was when it had just its first `count` values. The fit that it had then isn't
-// stored, and can't be told from a later one, so it's grown again from its start.
-internal fn Stretch.reopened(self, count: Size, limit: Int) -> OpenStretch {
+// stored, and can't be told from a later one, so it's grown again from its start. That costs as
+// much as appending those values.
+internal fn Stretch.regrown(self, count: Size, limit: Int) -> OpenStretch {
   proved require 1 <= count <= @given.size, @is_sound(limit)
   claim never panics
   claim OpenStretch.extend.calls.size < count

@@ -52,16 +52,16 @@ test "a step that keeps meeting the values stays, whatever stray stamps come bet
   expect grown(values, 1_000_000).stretch.step() == Step { numerator: 1000, denominator: 1 }
 }
 
-test "a stretch that's reopened is as it was when it had just those values" {
+test "a stretch that's regrown is as it was when it had just those values" {
   values = [0, 12, 20, 30, 40, 49, 61, 72, 80]
   count = each(1..=9)
-  expect_same(grown(values, 2).close().reopened(count, 2), grown(values[..count], 2))
+  expect_same(grown(values, 2).close().regrown(count, 2), grown(values[..count], 2))
 }
 
-test "a stretch that's reopened takes a value that its later ones had ruled out" {
+test "a stretch that's regrown takes a value that its later ones had ruled out" {
   var open = grown([0, 10, 20, 30], 1)
   expect not open.extend(46)
-  open = open.close().reopened(2, 1)
+  open = open.close().regrown(2, 1)
   for value in [23, 34, 46] { expect open.extend(value) }
 }
 

@@ -209,45 +209,58 @@ pub fn Axis.take_back(edit self, n: Int) fails CannotTakeBack {
   kept = @size - n
   if kept == 0 {
     self = Axis(@limit)
-    return
+  } else if @closed_fit is not none and @open?.stretch.first_index == kept {
+    @undo_latest_break()
+  } else {
+    @cut_and_regrow(kept)
   }
+}
+
+// Drops the whole open stretch, and opens the one before it again with its saved fit. This is the
+// quick rescue, which takes constant time.
+fn Axis.undo_latest_break(edit self) {
+  proved require @closed_fit is not none
+  claim never panics
+  claim @is_cut_from(old self, old @size - (old self).open_size())
+  claim OpenStretch.extend.calls.size == 0
+  claim Stretch.value.calls.size <= 1 and corrections.push_packed.calls.size == 0
+
+  fit = @closed_fit.take() else panic("a quick rescue has a saved fit")
+  stretch = @closed.pop() else panic("a saved fit belongs to a closed stretch")
+  @size = stretch.first_index + stretch.size()
+  @last = stretch.value(stretch.size() - 1)
+  @open = stretch.with_saved_fit(fit, @limit)
+  @appended = proof_only(@appended[..@size])
+  @just_started_a_stretch = proof_only(false)
+}
+
+// Keeps the first `kept` values. The stretch that has the newest of them is grown again from its
+// start, even if it keeps all its values, since the value that closed it is gone.
+fn Axis.cut_and_regrow(edit self, kept: Size) {
+  proved require 1 <= kept <= @size
+  claim never panics
+  claim @is_cut_from(old self, kept)
+  claim OpenStretch.extend.calls.size <= @open_size()
+  claim Stretch.value.calls.size <= stretches.most_reads_to_regrow(@open_size())
 
   var stretch = (@open.take() else panic("an axis with values has an open stretch")).close()
-  var fit: Fit? = none
   while stretch.first_index >= kept {
     invariant identical(@closed, (old @closed)[..@closed.size])
     invariant stretch.first_index == end_of(@closed, @closed.size) and kept <= stretch.end()
     invariant stretch.is_part_of(@appended) and stretch.is_sound(@limit)
     invariant every i in @closed.size..(old @closed).size { (old @closed)[i].end() >= kept }
-
-    // Only the first stretch that's popped comes with its fit.
-    invariant if fit is some(known) { known.is_for(stretch, @limit) }
-    invariant if @closed.size == (old @closed).size {
-      identical(@closed_fit, old @closed_fit)
-    } else {
-      @closed_fit is none
-    }
-
-    invariant if n == 1 and old @just_started_a_stretch and stretch.first_index < kept {
-      fit is not none and stretch.end() == kept
-    }
-
+    invariant @closed_fit is none
+      or (@closed.size == (old @closed).size and identical(@closed_fit, old @closed_fit))
     decreases @closed.size
 
     stretch = @closed.pop() else panic("the first stretch starts at index 0")
-    fit = @closed_fit.take()
+    @closed_fit = none
   }
 
-  // Even a stretch that keeps all its values is reopened, since the value that closed it is gone.
   count = kept - stretch.first_index
-  @last = stretch.value(count - 1)
-  @open = if count == stretch.size() and fit is some(known) {
-    stretch.resumed(known, @limit)
-  } else {
-    stretch.reopened(count, @limit)
-  }
-
   @size = kept
+  @last = stretch.value(count - 1)
+  @open = stretch.regrown(count, @limit)
   @appended = proof_only(@appended[..kept])
   @just_started_a_stretch = proof_only(false)
 }
@@ -364,6 +377,17 @@ spec fn revisited(before: OpenStretch?, after: OpenStretch?) -> Int {
   earlier = before else return 0
   later = after else return 0
   if later.stretch.took_a_pass(earlier.stretch) { later.stretch.given.size } else { 0 }
+}
+
+// Whether it has just the first `kept` values of a longer axis, with the same limit, and the very
+// same stretches before the one that has the newest of those values.
+spec fn Axis.is_cut_from(self, longer: Axis, kept: Int) -> Bool {
+  0 <= kept <= longer.size
+    and @appended == longer.appended[..kept]
+    and @limit == longer.limit
+    and every i, stretch in longer.closed {
+      if stretch.end() < kept { i < @closed.size and identical(@closed[i], stretch) }
+    }
 }
 
 // How many values the last stretch has.
