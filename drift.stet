@@ -14,6 +14,8 @@ fn DriftWatch.for_limit(limit: Int) -> DriftWatch {
 
 // Records the correction that the stretch's newest value needed.
 fn DriftWatch.record(edit self, position: Size, correction: Int) {
+  claim self == if old self is :off or correction != 0 { old self } else { :watching(position) }
+
   if self is :watching(_) and correction == 0 { self = :watching(on_step_at: position) }
 }
 

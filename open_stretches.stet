@@ -94,6 +94,10 @@ internal inline fn OpenStretch.extend(edit self, value: Int) -> Bool {
   prove @stretch.corrections.largest <= @limit
   correction = @stretch.push(value)
   prove (@stretch.corrections.largest > 0) == (@fit.fitting.exact is none)
+  prove if @fit.drift is :watching(on_step_at) {
+    @fit.refits.early == 0 and (correction == 0 or @fit.refits.size_at_latest <= on_step_at)
+  }
+
   @fit.drift.record(position, correction)
   proof drift_stays_small(old self, @stretch, @fit.drift, @fit.fitting.allowed, value)
   true

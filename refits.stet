@@ -123,7 +123,11 @@ spec fn most_refits(size: Int) -> Int { steps.most_shrinks(size) + halvings(size
 
 // The most reads that it takes to grow a stretch of this size again. Each value is read once to be
 // added, and once in each refit. One more refit may be under way, and not yet counted.
-internal spec fn most_reads_to_regrow(size: Int) -> Int { size * (1 + most_refits(size) + 1) }
+internal spec fn most_reads_to_regrow(size: Int) -> Int {
+  claim if size >= 0 { result >= size }
+
+  size * (1 + most_refits(size) + 1)
+}
 
 // Whether they suit a stretch of this size, with this step. Once the step is no longer allowed, the
 // allowed steps will have lost a fifth for each early refit.

@@ -212,6 +212,7 @@ pub fn Axis.take_back(edit self, n: Int) fails CannotTakeBack {
   } else if @closed_fit is not none and @open?.stretch.first_index == kept {
     @undo_latest_break()
   } else {
+    prove not (n == 1 and @just_started_a_stretch)
     @cut_and_regrow(kept)
   }
 }
@@ -222,6 +223,7 @@ fn Axis.undo_latest_break(edit self) {
   proved require @closed_fit is not none
   claim never panics
   claim @is_cut_from(old self, old @size - (old self).open_size())
+  claim @open_size() >= 1
   claim OpenStretch.extend.calls.size == 0
   claim Stretch.value.calls.size <= 1 and corrections.push_packed.calls.size == 0
 
@@ -382,7 +384,8 @@ spec fn revisited(before: OpenStretch?, after: OpenStretch?) -> Int {
 // Whether it has just the first `kept` values of a longer axis, with the same limit, and the very
 // same stretches before the one that has the newest of those values.
 spec fn Axis.is_cut_from(self, longer: Axis, kept: Int) -> Bool {
-  0 <= kept <= longer.size
+  kept <= longer.size
+    and @size == kept
     and @appended == longer.appended[..kept]
     and @limit == longer.limit
     and every i, stretch in longer.closed {
