@@ -1,4 +1,11 @@
 // Where one stretch gives way to the next, and what seems to have happened there.
+//
+// A break is a gap if it has a pause, which is an interval between neighboring values that's both
+// long and sudden.
+// - It's *long* if it's over the rates on both sides of the break, by more than twice the limit. A
+//   stretch's *rate* is its mean interval. This tells a pause from jitter, or from a slower speed.
+// - It's *sudden* if it's over one and a half times the *baseline*, which is the latest earlier
+//   interval that wasn't a pause. This tells a pause from a gradual change of speed.
 
 part of regularaxis
 
@@ -50,16 +57,16 @@ pub fn Axis.breaks(self) -> List<Break> {
   }
 
   all = @stretches()
-  spacings = List.filled_by(all.size, i => steady_spacing(all[i], is_last: i == all.size - 1))
-  before = carried_forward(spacings)
-  after = carried_forward(spacings.reversed()).reversed()
+  rates = List.filled_by(all.size, i => steady_rate(all[i], is_last: i == all.size - 1))
+  rates_before = carried_forward(rates)
+  rates_after = carried_forward(rates.reversed()).reversed()
 
-  proof carried_spacings_are_the_rates(all, spacings, before, after)
+  proof carried_rates_are_the_nearest(all, rates, rates_before, rates_after)
 
-  var found = List<Break>(), normal: i128? = none
+  var found = List<Break>(), baseline: i128? = none
   for i in 1..all.size {
-    invariant found.size == i - 1 and stands_for(normal, normal_up_to(all, i - 1, @limit))
-    invariant i == 1 or normal is not none
+    invariant found.size == i - 1 and stands_for(baseline, baseline_up_to(all, i - 1, @limit))
+    invariant i == 1 or baseline is not none
     invariant every j, each in found { follows_the_rule(each.kind, all, j + 1, @limit) }
 
     // Both intervals that may be pauses are positive, so neither is taken for there being none.
@@ -67,65 +74,70 @@ pub fn Axis.breaks(self) -> List<Break> {
     prove all[i].start > all[i - 1].given[all[i - 1].given.size - 1]
 
     // With no steady stretch anywhere, the two values before the break are all there is to go by.
-    usual = larger(before[i - 1], after[i]) else mean_spacing(all[i - 1])
-    kind = break_kind(all[i - 1], all[i], usual + 2 * i128(@limit), edit normal)
-    prove usual == usual_spacing(all, i)
-    spec verdict = judged(all, i, @limit, normal_up_to(all, i - 1, @limit))
-    prove normal is some(latest) and latest == verdict.normal and 1 <= latest < 1 << 64
-    prove normal_up_to(all, i, @limit) == verdict.normal
-    prove follows_the_rule(kind, all, i, @limit)
-    found.push(Break { index: all[i].first_index, kind })
+    rate = larger(rates_before[i - 1], rates_after[i]) else measure_rate(all[i - 1])
+    judgment = judge_break(all[i - 1], all[i], long_above: rate + 2 * i128(@limit), baseline)
+    prove rate == slower_rate(all, i)
+    spec verdict = verdict_at(all, i, @limit, baseline_up_to(all, i - 1, @limit))
+    prove judgment.next_baseline is some(next)
+      and next == verdict.next_baseline
+      and 1 <= next < 1 << 64
+    prove baseline_up_to(all, i, @limit) == verdict.next_baseline
+    prove follows_the_rule(judgment.kind, all, i, @limit)
+    found.push(Break { index: all[i].first_index, kind: judgment.kind })
+    baseline = judgment.next_baseline
   }
 
   found
 }
 
-// Any two values fit a stretch, so a lone value between two dropouts is paired with the one after
-// the second dropout. That pause is then inside the pair, and it's reported at the pair's end.
-//
-// `normal` is the latest interval that wasn't a pause, and is carried from each break to the next.
-fn break_kind(
-  earlier: Stretch,
-  later: Stretch,
-  longest_usual: i128,
-  edit normal: i128?,
-) -> BreakKind {
+// A break's kind, and the baseline for the break after it.
+data Judgment { kind: BreakKind, next_baseline: i128? }
+
+// Looks for pauses in the two intervals that lead up to the later stretch. `baseline` is the one
+// for the first of them, and is none at the axis's first break.
+fn judge_break(earlier: Stretch, later: Stretch, long_above: i128, baseline: i128?) -> Judgment {
   last = earlier.value(earlier.size() - 1)
   inside = i128(last) - earlier.value(earlier.size() - 2)
   at_break = i128(later.start) - last
 
-  // The axis's first interval has none before it, so it's compared with the second.
+  // Any two values fit a stretch, so a lone value between two dropouts is paired with the one after
+  // the second dropout. That pause is then inside the pair, and it's reported at the pair's end.
+  // The axis's first interval has no baseline, so it's compared with the second.
   pauses_inside =
-    earlier.size() == 2 and inside > longest_usual and is_sudden(inside, normal else at_break)
-  if not pauses_inside { normal = inside }
+    earlier.size() == 2 and inside > long_above and is_sudden(inside, baseline else at_break)
+  baseline_at_break: i128? = if pauses_inside { baseline } else { inside }
 
+  // Between two steady stretches, the speed isn't changing gradually, so being long is enough.
+  // If the axis's first interval was a pause, the second still has no baseline, and isn't a pause.
+  // Otherwise one early dropout would turn a whole gradual change of speed after it into gaps.
   is_between_steady = earlier.size() > 2 and later.size() > 2
-  pauses_after = at_break > longest_usual
-    and (is_between_steady or (normal is some(latest) and is_sudden(at_break, latest)))
-  if not pauses_after { normal = at_break }
+  pauses_at_break = at_break > long_above
+    and (is_between_steady or (baseline_at_break is some(known) and is_sudden(at_break, known)))
 
-  if not pauses_inside and not pauses_after { return :new_rate }
-
-  :gap(Pause {
+  pause = Pause {
     from: if pauses_inside { earlier.start } else { last },
-    to: if pauses_after { later.start } else { last },
-  })
+    to: if pauses_at_break { later.start } else { last },
+  }
+
+  Judgment {
+    kind: if pauses_inside or pauses_at_break { :gap(pause) } else { :new_rate },
+    next_baseline: if pauses_at_break { baseline_at_break } else { at_break },
+  }
 }
 
-// Whether an interval is more than one and a half times a normal one.
-fn is_sudden(interval: i128, normal: i128) -> Bool { 2 * interval > 3 * normal }
+fn is_sudden(interval: i128, baseline: i128) -> Bool { 2 * interval > 3 * baseline }
 
-// A stretch's spacing, if it's evidence of a rate. A pair isn't, once a third value has missed it.
-fn steady_spacing(stretch: Stretch, is_last: Bool) -> i128? {
+// A stretch's rate, if it's evidence of the speed. A pair isn't, once a third value has missed it.
+fn steady_rate(stretch: Stretch, is_last: Bool) -> i128? {
   proved require stretch.given.size >= 1,
     stretch.given[0] == stretch.start,
     is_rising(stretch.given)
 
-  if stretch.size() > 2 or (is_last and stretch.size() == 2) { mean_spacing(stretch) } else { none }
+  if stretch.size() > 2 or (is_last and stretch.size() == 2) { measure_rate(stretch) } else { none }
 }
 
-// It's rounded up, since a step of 10.4 sometimes puts values 11 apart.
-fn mean_spacing(stretch: Stretch) -> i128 {
+// The mean interval is rounded up, since a step of 10.4 sometimes puts values 11 apart.
+fn measure_rate(stretch: Stretch) -> i128 {
   proved require stretch.given.size >= 2,
     stretch.given[0] == stretch.start,
     is_rising(stretch.given)
@@ -136,16 +148,16 @@ fn mean_spacing(stretch: Stretch) -> i128 {
   (i128(stretch.value(count)) - stretch.start + count - 1) / count
 }
 
-// Replaces each none with the latest spacing before it, if there is one.
-fn carried_forward(spacings: [i128?]) -> List<i128?> {
-  claim result.size == spacings.size
+// Replaces each none with the latest rate before it, if there is one.
+fn carried_forward(rates: [i128?]) -> List<i128?> {
+  claim result.size == rates.size
   claim every i in 0..result.size {
-    result[i] == if spacings[i] is none and i > 0 { result[i - 1] } else { spacings[i] }
+    result[i] == if rates[i] is none and i > 0 { result[i - 1] } else { rates[i] }
   }
 
   var carried = List<i128?>(), latest: i128? = none
-  for spacing in spacings {
-    latest = spacing else latest
+  for rate in rates {
+    latest = rate else latest
     carried.push(latest)
   }
 
@@ -165,7 +177,7 @@ spec fn follows_the_rule(kind: BreakKind, all: [read Stretch], i: Int, limit: In
 
   earlier = all[i - 1].given
   (before_last, last) = (earlier[earlier.size - 2], earlier[earlier.size - 1])
-  found = judged(all, i, limit, normal_up_to(all, i - 1, limit))
+  found = verdict_at(all, i, limit, baseline_up_to(all, i - 1, limit))
   match kind {
     :new_rate => not found.pauses_inside and not found.pauses_at_break
     :gap(pause) => (found.pauses_inside or found.pauses_at_break)
@@ -174,35 +186,35 @@ spec fn follows_the_rule(kind: BreakKind, all: [read Stretch], i: Int, limit: In
   }
 }
 
-// Which of the two intervals that lead up to a stretch are pauses, and the latest interval so far
-// that isn't one.
-spec data Verdict { pauses_inside: Bool, pauses_at_break: Bool, normal: Int }
+// Which of the two intervals that lead up to a stretch are pauses, and the baseline after them.
+spec data Verdict { pauses_inside: Bool, pauses_at_break: Bool, next_baseline: Int }
 
-// The verdict for stretch i, given the latest interval before those two that wasn't a pause.
-spec fn judged(all: [read Stretch], i: Int, limit: Int, normal: Int) -> Verdict {
+// The verdict on the break that comes before stretch i. A baseline of 0 means that there's none.
+spec fn verdict_at(all: [read Stretch], i: Int, limit: Int, baseline: Int) -> Verdict {
   require 1 <= i < all.size, all[i - 1].given.size >= 2
 
   earlier = all[i - 1].given
   inside = earlier[earlier.size - 1] - earlier[earlier.size - 2]
   at_break = all[i].start - earlier[earlier.size - 1]
-  longest = usual_spacing(all, i) + 2 * limit
+  long_above = slower_rate(all, i) + 2 * limit
   pauses_inside = earlier.size == 2
-    and inside > longest
-    and 2 * inside > 3 * (if i == 1 { at_break } else { normal })
-  latest = if pauses_inside { normal } else { inside }
-  pauses_at_break =
-    at_break > longest and (are_both_steady(all, i) or (latest > 0 and 2 * at_break > 3 * latest))
+    and inside > long_above
+    and 2 * inside > 3 * (if i == 1 { at_break } else { baseline })
+  baseline_at_break = if pauses_inside { baseline } else { inside }
+  pauses_at_break = at_break > long_above
+    and (are_both_steady(all, i)
+      or (baseline_at_break > 0 and 2 * at_break > 3 * baseline_at_break))
   Verdict {
     pauses_inside,
     pauses_at_break,
-    normal: if pauses_at_break { latest } else { at_break },
+    next_baseline: if pauses_at_break { baseline_at_break } else { at_break },
   }
 }
 
 // The latest interval up to the start of stretch i that wasn't a pause, or 0 if there's none.
-spec fn normal_up_to(all: [read Stretch], i: Int, limit: Int) -> Int {
+spec fn baseline_up_to(all: [read Stretch], i: Int, limit: Int) -> Int {
   if not (1 <= i < all.size and all[i - 1].given.size >= 2) { return 0 }
-  judged(all, i, limit, normal_up_to(all, i - 1, limit)).normal
+  verdict_at(all, i, limit, baseline_up_to(all, i - 1, limit)).next_baseline
 }
 
 spec fn are_both_steady(all: [read Stretch], i: Int) -> Bool {
@@ -285,7 +297,7 @@ spec fn keeps_time(values: [Int], tick: Ratio, limit: Int) -> Bool {
 
 // The slower of the rates on the two sides of the break that comes before stretch i. A side that
 // has no rate counts as 0.
-spec fn usual_spacing(all: [read Stretch], i: Int) -> Int {
+spec fn slower_rate(all: [read Stretch], i: Int) -> Int {
   require 1 <= i < all.size
 
   slower = max(rate_before(all, i), rate_from(all, i))
@@ -308,7 +320,7 @@ spec fn shows_a_rate(all: [read Stretch], i: Int) -> Bool {
   0 <= i < all.size and all[i].given.size >= if i == all.size - 1 { 2 } else { 3 }
 }
 
-// The mean spacing of some rising values, rounded up.
+// The mean interval of some rising values, rounded up.
 spec fn rate_of(values: [Int]) -> Int {
   opaque
 

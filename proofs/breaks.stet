@@ -2,28 +2,33 @@
 
 part of regularaxis
 
-spec fn stands_for(spacing: i128?, rate: Int) -> Bool {
-  if spacing is some(known) { known == rate and 1 <= rate < 1 << 64 } else { rate == 0 }
+// Whether the code's optional interval is the one in a definition, where 0 stands for none.
+spec fn stands_for(optional: i128?, interval: Int) -> Bool {
+  if optional is some(known) {
+    known == interval and 1 <= interval < 1 << 64
+  } else {
+    interval == 0
+  }
 }
 
-proof fn carried_spacings_are_the_rates(
+proof fn carried_rates_are_the_nearest(
   all: [read Stretch],
-  spacings: [i128?],
+  rates: [i128?],
   before: [i128?],
   after: [i128?],
 ) {
-  require spacings.size == all.size, before.size == all.size, after.size == all.size
+  require rates.size == all.size, before.size == all.size, after.size == all.size
   require every i in 0..all.size {
-    (spacings[i] is not none) == shows_a_rate(all, i)
-      and stands_for(spacings[i], if shows_a_rate(all, i) { rate_of(all[i].given) } else { 0 })
+    (rates[i] is not none) == shows_a_rate(all, i)
+      and stands_for(rates[i], if shows_a_rate(all, i) { rate_of(all[i].given) } else { 0 })
   }
 
   require every i in 0..all.size {
-    before[i] == if spacings[i] is none and i > 0 { before[i - 1] } else { spacings[i] }
+    before[i] == if rates[i] is none and i > 0 { before[i - 1] } else { rates[i] }
   }
 
   require every i in 0..all.size {
-    after[i] == if spacings[i] is none and i + 1 < all.size { after[i + 1] } else { spacings[i] }
+    after[i] == if rates[i] is none and i + 1 < all.size { after[i + 1] } else { rates[i] }
   }
 
   claim every i in 0..all.size { stands_for(before[i], rate_before(all, i + 1)) }
@@ -39,9 +44,9 @@ proof fn the_rule_is_believable(kind: BreakKind, all: [read Stretch], i: Int, li
   (earlier, later) = (all[i - 1].given, all[i].given)
   inside = earlier[earlier.size - 1] - earlier[earlier.size - 2]
   at_break = later[0] - earlier[earlier.size - 1]
-  prove usual_spacing(all, i) >= 1
-  prove if earlier.size >= 3 { usual_spacing(all, i) >= rate_of(earlier) }
-  prove if later.size >= 3 { usual_spacing(all, i) >= rate_of(later) }
+  prove slower_rate(all, i) >= 1
+  prove if earlier.size >= 3 { slower_rate(all, i) >= rate_of(earlier) }
+  prove if later.size >= 3 { slower_rate(all, i) >= rate_of(later) }
   rate_is_among_intervals(earlier, at_break - 2 * limit)
   if later.size >= 3 {
     rate_is_among_intervals(later, at_break - 2 * limit)
@@ -58,8 +63,8 @@ proof fn the_rule_allows_for_jitter(kind: BreakKind, all: [read Stretch], i: Int
   (earlier, later) = (all[i - 1].given, all[i].given)
   inside = earlier[earlier.size - 1] - earlier[earlier.size - 2]
   at_break = all[i].start - earlier[earlier.size - 1]
-  prove if earlier.size >= 3 { usual_spacing(all, i) >= rate_of(earlier) }
-  prove if later.size >= 3 { usual_spacing(all, i) >= rate_of(later) }
+  prove if earlier.size >= 3 { slower_rate(all, i) >= rate_of(earlier) }
+  prove if later.size >= 3 { slower_rate(all, i) >= rate_of(later) }
 
   // Each interval that a gap may have is compared with each side that may show a rate.
   tick_is_near_the_rate(earlier, at_break, limit)
@@ -76,14 +81,14 @@ proof fn a_gradual_change_has_no_pause(values: [Int], all: [read Stretch], last:
 
   require every stretch in all { stretch.is_part_of(values) and stretch.is_sound(limit) }
   claim every i in 1..=last {
-    found = judged(all, i, limit, normal_up_to(all, i - 1, limit))
+    found = verdict_at(all, i, limit, baseline_up_to(all, i - 1, limit))
     not found.pauses_inside and (not found.pauses_at_break or are_both_steady(all, i))
   }
 
   if last >= 1 { a_gradual_change_has_no_pause(values, all, last - 1, limit) }
 }
 
-// Jitter in the first and last values can hide up to the limit from the mean spacing.
+// Jitter in the first and last values can hide up to the limit from the rate.
 proof fn tick_is_near_the_rate(values: [Int], interval: Int, limit: Int) {
   require limit >= 0
   claim if interval - limit > rate_of(values) + limit { is_too_long_for(values, interval, limit) }
