@@ -277,20 +277,12 @@ spec fn is_beyond_jitter(kind: BreakKind, earlier: [Int], later: [Int], limit: I
         and is_too_long_for(later, pause.to - last, limit)))
 }
 
-// Whether this interval is more than one tick and its jitter, for every clock that could have given
-// these values. Fewer than three values settle nothing.
+// Whether this interval is more than one period plus the limit, for every clock that could have
+// given these values with jitter of half the limit. Fewer than three values settle nothing.
 spec fn is_too_long_for(values: [Int], interval: Int, limit: Int) -> Bool {
-  values.size < 3 or every tick: Ratio {
-    if keeps_time(values, tick, limit) { tick.numerator < (interval - limit) * tick.denominator }
-  }
-}
-
-// Whether the values could be a steady clock's ticks, each off by up to half the limit.
-spec fn keeps_time(values: [Int], tick: Ratio, limit: Int) -> Bool {
-  every j in 0..values.size {
-    every i in 0..j {
-      apart((values[j] - values[i]) * tick.denominator, (j - i) * tick.numerator)
-        <= limit * tick.denominator
+  values.size < 3 or every clock: SteadyClock {
+    if clock.could_give(values, jitter: limit * clock.scale / 2) {
+      clock.period < (interval - limit) * clock.scale
     }
   }
 }

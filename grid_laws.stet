@@ -52,40 +52,54 @@ pub proof fn more_values_change_nothing(short: Grid, long: Grid, index: Int, slo
 // Suppose that value i is sample number `ticks[i]` of a clock with the grid's period, and strays by
 // under a quarter of it. Then no loss is missed or made up, and there's no false warning.
 pub proof fn the_count_is_right(grid: Grid, ticks: [Int], origin: Int) {
+  spec clock = grid.clock(origin, fineness: 4)
+
   require ticks.size == grid.values().size >= 1, is_rising(ticks)
-  require every i, value in grid.values() {
-    is_within_a_quarter(value, ticks[i], grid.period(), origin)
-  }
+  require every i, value in grid.values() { 4 * clock.stray(ticks[i], value).abs() < clock.period }
 
-  claim every i, tick in ticks { grid.slot_of(i) is some(slot) and slot == tick - ticks[0] }
-  claim grid.lost == ticks[ticks.size - 1] - ticks[0] + 1 - ticks.size
-  claim grid.crowded().is_empty()
+  claim grid.counts_exactly(ticks)
 
-  slots_follow_the_clock(grid.values(), grid.period(), ticks, ticks.size - 1)
+  right_intervals_give_an_exact_count(grid, ticks)
 }
 
-// The same goes for a perfect clock whose stamps are rounded down, with any period at all that's
-// accepted. `origin` is the time of tick 0, multiplied by the period's denominator.
+// A perfect clock whose stamps are rounded down is counted exactly, with any period at all that's
+// accepted.
 pub proof fn a_perfect_clock_is_counted_exactly(grid: Grid, ticks: [Int], origin: Int) {
-  require ticks.size == grid.values().size >= 1, is_rising(ticks)
-  require every i, value in grid.values() {
-    value == (origin + ticks[i] * grid.period().numerator).floor_div(grid.period().denominator)
-  }
+  spec clock = grid.clock(origin, fineness: 1)
 
-  claim every i, tick in ticks { grid.slot_of(i) is some(slot) and slot == tick - ticks[0] }
-  claim grid.lost == ticks[ticks.size - 1] - ticks[0] + 1 - ticks.size
-  claim grid.crowded().is_empty()
+  require ticks.size == grid.values().size >= 1, is_rising(ticks)
+  require every i, value in grid.values() { -clock.scale < clock.stray(ticks[i], value) <= 0 }
+
+  claim grid.counts_exactly(ticks)
 
   // Rounding changes an interval by under 1, which is at most half of any period but 1 itself.
   prove counts_the_ticks(grid.values(), grid.period(), ticks)
 
-  slots_follow_the_clock(grid.values(), grid.period(), ticks, ticks.size - 1)
+  right_intervals_give_an_exact_count(grid, ticks)
 }
 
-// Whether a value is under a quarter of a period from a tick's true time. Tick 0 needn't be at a
-// whole number, so `origin` is its time multiplied by 4 and the period's denominator.
-spec fn is_within_a_quarter(value: Int, tick: Int, period: Period, origin: Int) -> Bool {
-  apart(4 * value * period.denominator, origin + 4 * tick * period.numerator) < period.numerator
+// The laws are written in terms of these definitions.
+
+// The clock that has the grid's period and this origin. Its scale is the period's denominator times
+// `fineness`.
+spec fn Grid.clock(self, origin: Int, fineness: Int) -> SteadyClock {
+  require fineness >= 1
+
+  SteadyClock {
+    origin,
+    period: fineness * @period().numerator,
+    scale: fineness * @period().denominator,
+  }
+}
+
+// Whether each value's slot is its sample's number, counted from the first value's, with just the
+// other samples lost and nothing crowded.
+spec fn Grid.counts_exactly(self, ticks: [Int]) -> Bool {
+  require ticks.size >= 1
+
+  (every i, tick in ticks { @slot_of(i) is some(slot) and slot == tick - ticks[0] })
+    and @lost == ticks[ticks.size - 1] - ticks[0] + 1 - ticks.size
+    and @crowded().is_empty()
 }
 
 // Whether this is one of the `lost` slots just before that of the value after the dropout.

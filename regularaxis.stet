@@ -8,6 +8,7 @@ must terminate
 
 part breaks, grids, grid_laws, views, proofs/breaks, proofs/grids
 
+import ./clocks { SteadyClock }
 import ./corrections
 import ./losses { Losses, slot_at, slot_count, time_at }
 import ./periods

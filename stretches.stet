@@ -3,6 +3,7 @@
 part open_stretches, fitting_steps, refits, drift
 part proofs/stretches, proofs/open_stretches, proofs/drift
 
+import ./clocks { SteadyClock }
 import ./corrections { Corrections }
 import ./steps { Ratio, Step, StepRange, halvings, halvings_are_monotonic }
 
@@ -247,23 +248,15 @@ internal spec fn Stretch.has_simplest_step(self) -> Bool {
   }
 }
 
-// A steady clock whose tick k is at `origin + k * period`, and how far stamps may stray from it
-// each way, which is at least 1. All three are multiplied by `scale`, so they can be any fractions.
-spec data SteadyClock { origin: Int, period: Int, jitter: Int, scale: Int }
-  where 1 <= scale <= jitter
-
-spec fn SteadyClock.could_give(self, values: [Int]) -> Bool {
-  every k in 0..values.size {
-    -@jitter <= values[k] * @scale - @origin - k * @period <= @jitter
-  }
-}
-
-// Whether this is at most ten times the jitter of any clock that could have given the values.
+// Whether this is at most ten times any jitter, of at least 1, with which a steady clock could have
+// given the values.
 spec fn is_within_ten_jitters(amount: Int, values: [Int]) -> Bool {
   opaque
 
-  every clock: SteadyClock {
-    if clock.could_give(values) { amount * clock.scale <= 10 * clock.jitter }
+  every clock: SteadyClock, jitter: Int {
+    if jitter >= clock.scale and clock.could_give(values, jitter) {
+      amount * clock.scale <= 10 * jitter
+    }
   }
 }
 

@@ -67,9 +67,9 @@ proof fn the_rule_allows_for_jitter(kind: BreakKind, all: [read Stretch], i: Int
   prove if later.size >= 3 { slower_rate(all, i) >= rate_of(later) }
 
   // Each interval that a gap may have is compared with each side that may show a rate.
-  tick_is_near_the_rate(earlier, at_break, limit)
-  tick_is_near_the_rate(later, at_break, limit)
-  tick_is_near_the_rate(later, inside, limit)
+  period_is_near_the_rate(earlier, at_break, limit)
+  period_is_near_the_rate(later, at_break, limit)
+  period_is_near_the_rate(later, inside, limit)
 }
 
 // With no pause so far, each interval is compared with the one just before it.
@@ -89,23 +89,21 @@ proof fn a_gradual_change_has_no_pause(values: [Int], all: [read Stretch], last:
 }
 
 // Jitter in the first and last values can hide up to the limit from the rate.
-proof fn tick_is_near_the_rate(values: [Int], interval: Int, limit: Int) {
+proof fn period_is_near_the_rate(values: [Int], interval: Int, limit: Int) {
   require limit >= 0
   claim if interval - limit > rate_of(values) + limit { is_too_long_for(values, interval, limit) }
 
   if values.size >= 3 {
     count = values.size - 1
     span = values[count] - values[0]
-    prove every tick: Ratio {
-      if keeps_time(values, tick, limit) {
-        tick.numerator <= (rate_of(values) + limit) * tick.denominator
+    prove every clock: SteadyClock {
+      if clock.could_give(values, jitter: limit * clock.scale / 2) {
+        clock.period <= (rate_of(values) + limit) * clock.scale
       }
     } by {
-      if keeps_time(values, tick, limit) {
-        // All the ticks together are within the limit of the span.
-        prove count * tick.numerator <= (span + limit) * tick.denominator
-        prove count * tick.numerator <= count * (rate_of(values) + limit) * tick.denominator
-      }
+      // All the periods together are within the limit of the span.
+      prove count * clock.period <= (span + limit) * clock.scale
+      prove count * clock.period <= count * (rate_of(values) + limit) * clock.scale
     }
   }
 }

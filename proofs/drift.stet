@@ -109,13 +109,23 @@ proof fn a_met_step_bounds_the_jitter(values: [Int], step: Ratio, met: Int, amou
       and not fits(values, step, amount - 1) {
     is_within_ten_jitters(amount, values)
   } by {
-    prove every clock: SteadyClock {
-      if clock.could_give(values) { amount * clock.scale <= 10 * clock.jitter }
+    prove every clock: SteadyClock, jitter: Int {
+      if jitter >= clock.scale and clock.could_give(values, jitter) {
+        amount * clock.scale <= 10 * jitter
+      }
     } by {
       prove every k in 0..values.size {
-        (values[k] - values[0] - step.rounded(k)).abs() * clock.scale <= 10 * clock.jitter
+        (values[k] - values[0] - step.rounded(k)).abs() * clock.scale <= 10 * jitter
       } by {
-        one_value_is_near(clock, step, met, k, values[met] - values[0], values[k] - values[0])
+        one_value_is_near(
+          clock,
+          jitter,
+          step,
+          met,
+          k,
+          values[met] - values[0],
+          values[k] - values[0],
+        )
       }
     }
   }
@@ -123,16 +133,17 @@ proof fn a_met_step_bounds_the_jitter(values: [Int], step: Ratio, met: Int, amou
 
 proof fn one_value_is_near(
   clock: SteadyClock,
+  jitter: Int,
   step: Ratio,
   met: Int,
   k: Int,
   at_met: Int,
   at_k: Int,
 ) {
-  require met >= 1, 0 <= k <= 2 * met, step.rounded(met) == at_met
-  require (at_met * clock.scale - met * clock.period).abs() <= 2 * clock.jitter
-  require (at_k * clock.scale - k * clock.period).abs() <= 2 * clock.jitter
-  claim (at_k - step.rounded(k)).abs() * clock.scale <= 10 * clock.jitter
+  require met >= 1, 0 <= k <= 2 * met, step.rounded(met) == at_met, jitter >= clock.scale
+  require (at_met * clock.scale - met * clock.period).abs() <= 2 * jitter
+  require (at_k * clock.scale - k * clock.period).abs() <= 2 * jitter
+  claim (at_k - step.rounded(k)).abs() * clock.scale <= 10 * jitter
 
   on_step = step.rounded(k)
   steps.rounded_reaches(step, met, at_met)
@@ -141,14 +152,14 @@ proof fn one_value_is_near(
   steps.rounded_reaches(step, k, on_step + 1)
 
   // The values stay near the line from the start through the value that's met.
-  near_one_line(met, k, at_met, at_k, clock.period, clock.scale, 2 * clock.jitter)
+  near_one_line(met, k, at_met, at_k, clock.period, clock.scale, 2 * jitter)
 
   // A step's rounding strays from its own line as jitter does from the clock's.
   near_one_line(met, k, at_met, on_step, step.numerator, step.denominator, step.denominator)
   prove (met * on_step - k * at_met).abs() <= 3 * met
-  prove (met * on_step - k * at_met).abs() * clock.scale <= 3 * met * clock.jitter
-  prove met * ((at_k - on_step) * clock.scale) <= met * (9 * clock.jitter)
-  prove met * ((on_step - at_k) * clock.scale) <= met * (9 * clock.jitter)
+  prove (met * on_step - k * at_met).abs() * clock.scale <= 3 * met * jitter
+  prove met * ((at_k - on_step) * clock.scale) <= met * (9 * jitter)
+  prove met * ((on_step - at_k) * clock.scale) <= met * (9 * jitter)
 }
 
 // Two points that are each within `error / scale` of a line through 0 are nearly in line with 0.

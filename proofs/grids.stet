@@ -137,6 +137,13 @@ spec fn counts_the_ticks(values: [Int], period: Period, ticks: [Int]) -> Bool {
   }
 }
 
+proof fn right_intervals_give_an_exact_count(grid: Grid, ticks: [Int]) {
+  require ticks.size >= 1, is_rising(ticks), counts_the_ticks(grid.values(), grid.period(), ticks)
+  claim grid.counts_exactly(ticks)
+
+  slots_follow_the_clock(grid.values(), grid.period(), ticks, ticks.size - 1)
+}
+
 proof fn slots_follow_the_clock(values: [Int], period: Period, ticks: [Int], last: Int) {
   require 0 <= last < values.size, is_rising(ticks), counts_the_ticks(values, period, ticks)
   claim every i in 0..=last { slot_at(values, period, i) == ticks[i] - ticks[0] }
