@@ -136,7 +136,7 @@ pub fn Grid.nearest(self, target: Int) -> Int? {
   claim never panics
   claim never allocates
   claim Stretch.value.calls.size <= 2 + halvings(2 * @view.axis.limit)
-  claim if result is some(slot) { @is_nearest(slot, target) } else { @size == 0 }
+  claim if result is some(slot) { is_nearest(@times(), target, slot) } else { @size == 0 }
 
   if @size == 0 { return none }
   above = @view.count_below(target)
@@ -157,9 +157,10 @@ spec fn Grid.values(self) -> [Int] { @losses.values }
 spec fn Grid.period(self) -> Period { @losses.period }
 spec fn Grid.time(self, slot: Int) -> Int { time_at(@values(), @period(), slot) }
 
-// Whether no slot's time is nearer the target than this one's, and no earlier one's is as near.
-spec fn Grid.is_nearest(self, slot: Int, target: Int) -> Bool {
-  0 <= slot < @size and every other in 0..@size {
-    losses.is_preferred(slot, @time(slot), other, @time(other), target)
-  }
+// The time of every slot, lost or not.
+spec fn Grid.times(self) -> [Int] {
+  claim result.size == @size
+  claim every slot in 0..@size { result[slot] == @time(slot) }
+
+  range_list(0, @size).map(slot => @time(slot))
 }

@@ -2,8 +2,8 @@
 
 part proofs/losses
 
+import ./lists { is_nearest, is_rising }
 import ./periods { Period }
-import ./stretches { is_rising }
 
 // Samples were lost between the values `from` and `to`. `index` is that of `to`.
 pub data Dropout { index: Size, from: Int, to: Int, lost: Int }
@@ -131,7 +131,7 @@ internal fn nearest_between(from: Int, to: Int, parts: Int, target: Int) -> Int 
   proved require from < target <= to, 1 <= parts <= to - from
   claim never panics
   claim 0 <= result <= parts
-  claim is_nearest_share(to - from, parts, result, target - from)
+  claim is_nearest(shares(to - from, parts), target - from, result)
 
   // This is the last one that's before the target until it's rounded, so it's this one or the next.
   k = Int(((i128(target) - from) * parts - 1) / (i128(to) - from))
@@ -191,26 +191,13 @@ internal spec fn share(interval: Int, parts: Int, k: Int) -> Int {
   (2 * interval * k + parts).floor_div(2 * parts)
 }
 
-// Whether a slot's time is nearer the target than another's, or is as near and the slot isn't
-// later.
-internal spec fn is_preferred(
-  slot: Int,
-  time: Int,
-  other: Int,
-  other_time: Int,
-  target: Int,
-) -> Bool {
-  (off, other_off) =
-    (max(time - target, target - time), max(other_time - target, target - other_time))
-  off < other_off or (off == other_off and slot <= other)
-}
-
-internal spec fn is_nearest_share(interval: Int, parts: Int, k: Int, target: Int) -> Bool {
+// All the shares of an interval, from none of its parts to all of them.
+internal spec fn shares(interval: Int, parts: Int) -> [Int] {
   require parts >= 1
+  claim result.size == parts + 1
+  claim every k in 0..=parts { result[k] == share(interval, parts, k) }
 
-  every other in 0..=parts {
-    is_preferred(k, share(interval, parts, k), other, share(interval, parts, other), target)
-  }
+  range_list(0, parts + 1).map(k => share(interval, parts, k))
 }
 
 // The indexes, up to and including `last`, that come after a dropout.

@@ -10,10 +10,11 @@ part breaks, grids, grid_laws, views, proofs/breaks, proofs/grids
 
 import ./clocks { SteadyClock }
 import ./corrections
+import ./lists { is_nearest, is_rising, splits_at }
 import ./losses { Losses, slot_at, slot_count, time_at }
 import ./periods
-import ./steps { Ratio, halvings }
-import ./stretches { Fit, OpenStretch, is_rising, no_step_fits, splits_at }
+import ./steps { halvings }
+import ./stretches { Fit, OpenStretch, no_step_fits }
 
 pub type Step = steps.Step
 pub type Stretch = stretches.Stretch
@@ -401,12 +402,3 @@ spec fn Axis.open_size(self) -> Int { @size - end_of(@closed, @closed.size) }
 spec fn end_of(run: [Stretch], count: Int) -> Int {
   if 0 < count <= run.size { run[count - 1].end() } else { 0 }
 }
-
-// Whether no value is nearer the target than the one at this index, and no earlier one is as near.
-spec fn is_nearest(values: [Int], target: Int, index: Int) -> Bool {
-  0 <= index < values.size
-    and (every i in 0..values.size { apart(values[index], target) <= apart(values[i], target) })
-    and every i in 0..index { apart(values[index], target) < apart(values[i], target) }
-}
-
-spec fn apart(a: Int, b: Int) -> Int { max(a - b, b - a) }

@@ -5,6 +5,7 @@ part proofs/stretches, proofs/open_stretches, proofs/drift
 
 import ./clocks { SteadyClock }
 import ./corrections { Corrections }
+import ./lists { is_rising, splits_at }
 import ./steps { Ratio, Step, StepRange, halvings, halvings_are_monotonic }
 
 // The value at position k is `start`, plus k steps rounded to a whole number, plus a correction.
@@ -181,17 +182,6 @@ internal spec fn fits(values: [Int], step: Ratio, limit: Int) -> Bool {
 
 internal spec fn no_step_fits(values: [Int], limit: Int) -> Bool {
   every step: Ratio { not fits(values, step, limit) }
-}
-
-internal spec fn is_rising(values: [Int]) -> Bool {
-  every j in 0..values.size {
-    every i in 0..j { values[i] < values[j] }
-  }
-}
-
-// Whether just the first `count` values are below the target.
-internal spec fn splits_at(values: [Int], target: Int, count: Int) -> Bool {
-  count <= values.size and every i in 0..values.size { (values[i] < target) == (i < count) }
 }
 
 // Whether it has values, they rise from its start, and no correction is beyond the limit.

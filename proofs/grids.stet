@@ -7,8 +7,8 @@ proof fn an_end_is_nearest_beyond_it(grid: Grid, target: Int) {
 
   require values.size >= 1
 
-  claim if target <= values[0] { grid.is_nearest(0, target) }
-  claim if target > values[values.size - 1] { grid.is_nearest(grid.size - 1, target) }
+  claim if target <= values[0] { is_nearest(grid.times(), target, 0) }
+  claim if target > values[values.size - 1] { is_nearest(grid.times(), target, grid.size - 1) }
 
   losses.time_of_value(values, grid.period(), values.size - 1)
   prove every slot in 1..grid.size { grid.time(0) < grid.time(slot) } by {
@@ -25,27 +25,31 @@ proof fn the_nearest_is_in_the_interval(grid: Grid, target: Int, above: Int, k: 
   spec values = grid.values()
   spec first = slot_at(values, grid.period(), above - 1)
   spec parts = max(1, losses.periods_at(values, grid.period(), above))
+  spec shares = losses.shares(values[above] - values[above - 1], parts)
 
   require 1 <= above < values.size, values[above - 1] < target <= values[above], 0 <= k <= parts
-  require losses.is_nearest_share(
-    values[above] - values[above - 1],
-    parts,
-    k,
-    target - values[above - 1],
-  )
+  require is_nearest(shares, target - values[above - 1], k)
 
-  claim grid.is_nearest(first + k, target)
+  claim is_nearest(grid.times(), target, first + k)
 
   losses.slots_rise(values, grid.period(), above, values.size - 1)
-  losses.time_in_interval(values, grid.period(), above, first + k)
-  prove every other in 0..grid.size {
-    losses.is_preferred(first + k, grid.time(first + k), other, grid.time(other), target)
+  prove every slot in first..=first + parts {
+    grid.times()[slot] == values[above - 1] + shares[slot - first]
   } by {
-    spec inside = min(max(other, first), first + parts)
-    losses.time_in_interval(values, grid.period(), above, inside)
-    losses.times_rise(values, grid.period(), other, inside)
-    losses.times_rise(values, grid.period(), inside, other)
+    losses.time_in_interval(values, grid.period(), above, slot)
   }
+
+  prove every slot in 0..first { grid.times()[slot] < grid.times()[first] } by {
+    losses.times_rise(values, grid.period(), slot, first)
+  }
+
+  prove every slot in first + parts + 1..grid.size {
+    grid.times()[first + parts] < grid.times()[slot]
+  } by {
+    losses.times_rise(values, grid.period(), first + parts, slot)
+  }
+
+  prove shares[0] == 0 and shares[parts] == values[above] - values[above - 1]
 }
 
 // The first value that isn't before a slot is the only one that could fill it or end its dropout.

@@ -51,12 +51,12 @@ proof fn slots_between_dropouts(found: Losses, passed: Int, index: Int) {
 }
 
 proof fn one_of_two_is_nearest(interval: Int, parts: Int, k: Int, target: Int) {
-  require 1 <= parts <= interval, k * interval < target * parts <= (k + 1) * interval
+  require 0 <= k < parts <= interval, k * interval < target * parts <= (k + 1) * interval
 
   spec behind = target - share(interval, parts, k)
   spec ahead = share(interval, parts, k + 1) - target
 
-  claim is_nearest_share(interval, parts, if behind <= ahead { k } else { k + 1 }, target)
+  claim is_nearest(shares(interval, parts), target, if behind <= ahead { k } else { k + 1 })
 
   prove behind >= 0 and ahead >= 0
 }
