@@ -302,8 +302,8 @@ A limit that's negative, or an `n` below 1 for `every_nth`, panics at the call. 
 - That after taking back, the steps and breaks are the very same as in an axis that never had those
   values.
 - The time and memory that taking back takes. test/large_take_back.stet takes back a million values
-  from a million stretches, and cuts a stretch of ten million, within the same kinds of cap.
-  test/large_rescues.stet takes back up to 100,000 wild stamps from one long stretch.
+  from a million stretches, cuts a stretch of ten million, and takes back up to 100,000 wild stamps
+  from one long stretch, within the same kinds of cap.
 - Which dropout a `TooManySlots` names, and the text that a step or a refusal is shown as.
 
 The tests also compare stretches, breaks, lookups, views and grids with slow, plain versions in

@@ -3,7 +3,8 @@
 // if an append went over its whole stretch, or a lookup over all the stretches.
 
 import regularaxis { Axis }
-import tasks
+import ./support/axes { jitter }
+import ./support/capped
 
 table Kind | size: Int  | limit: Int | stretches: Int | megabytes: Int {
   steady   | 10_000_000 | 0          | 1              | 1
@@ -14,11 +15,10 @@ table Kind | size: Int  | limit: Int | stretches: Int | megabytes: Int {
 
 // Nanoseconds since 1970.
 fn timestamp(kind: Kind, index: Int) -> Int {
-  jitter = index * index % 1009 % 7
   1_800_000_000_000_000_000 + match kind {
     :steady => (index * 10_000_000 + 220) / 441
-    :jitter => index * 1_000_000 + jitter
-    :dropouts => (index + index / 1000) * 1_000_000 + jitter
+    :jitter => index * 1_000_000 + jitter(index)
+    :dropouts => (index + index / 1000) * 1_000_000 + jitter(index)
     :pairs => index * 1_000_000 + index % 2 * 1000
   }
 }
@@ -34,14 +34,8 @@ fn reads_back(kind: Kind) -> Bool {
   axis.stretches().size == kind.stretches
 }
 
-fn main() -> u8 {
+fn main() {
   for kind in Kind.all {
-    limits = tasks.Limits { cpu: :total(60s), memory: kind.megabytes << 20 }
-    if not tasks.isolated(limits, f: () => reads_back(kind)) {
-      Log.line("the {kind.name} axis is wrong")
-      return 1
-    }
+    capped.check(kind.name, 60s, megabytes: kind.megabytes, () => reads_back(kind))
   }
-
-  0
 }

@@ -2,7 +2,8 @@
 // would take hours if a grid read through steady stretches, or a lookup walked through dropouts.
 
 import regularaxis { Axis, Dropout, Limit, Period, Slot }
-import tasks
+import ./support/axes
+import ./support/capped
 
 // 44.1 kHz in nanoseconds, with the fractions cut off and one sample in a million lost.
 fn audio(limit: Limit) -> Axis {
@@ -24,15 +25,6 @@ fn counts_lost_audio(axis: Axis) -> Bool {
     and grid.get(500_000) == Slot { time: 11_337_868_480, kind: :lost }
 }
 
-// With the last of these limits, all the values are in one stretch, which has to be read.
-fn needs_little_memory() -> Bool {
-  [0, 1, 1_000_000].all(limit => {
-    axis = audio(limit)
-    limits = tasks.Limits { cpu: :total(60s), memory: 1 << 20 }
-    tasks.isolated(limits, f: () => counts_lost_audio(axis))
-  })
-}
-
 fn passes_over_steady_stretches() -> Bool {
   axis = audio(limit: 1)
   for start in 0..100_000 {
@@ -43,11 +35,8 @@ fn passes_over_steady_stretches() -> Bool {
   true
 }
 
-// Every fourth sample is lost, so there are a million stretches and nearly as many dropouts.
 fn copes_with_many_dropouts() -> Bool {
-  var axis = Axis(0)
-  for index in 0..3_000_000 { axis.append((index + index / 3) * 1000) }
-
+  axis = axes.losing_every_fourth_sample()
   grid = axis.grid(Period(1000))
   for slot in 0..grid.size {
     index = slot - slot / 4
@@ -65,18 +54,14 @@ fn copes_with_many_dropouts() -> Bool {
   grid.lost == 999_999
 }
 
-fn main() -> u8 {
-  limits = tasks.Limits { cpu: :total(120s) }
-  problem: LogLine = if not needs_little_memory() {
-    "the audio's grid is wrong"
-  } else if not tasks.isolated(limits, f: () => passes_over_steady_stretches()) {
-    "a slice's grid is wrong"
-  } else if not tasks.isolated(limits, f: () => copes_with_many_dropouts()) {
-    "a grid with many dropouts is wrong"
-  } else {
-    return 0
+fn main() {
+  // With the last of these limits, all the values are in one stretch, which has to be read. The
+  // axis is made outside the check, so that the cap is on the grid alone.
+  for limit in [0, 1, 1_000_000] {
+    axis = audio(limit)
+    capped.check("audio with limit {limit}", 60s, megabytes: 1, () => counts_lost_audio(axis))
   }
 
-  Log.line(problem)
-  1
+  capped.check("steady stretches", 120s, megabytes: none, passes_over_steady_stretches)
+  capped.check("many dropouts", 120s, megabytes: none, copes_with_many_dropouts)
 }

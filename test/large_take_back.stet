@@ -1,19 +1,20 @@
-// Takes values back from large axes, within caps on memory and time. Each check needs a few
-// seconds, and would take hours if a call went over the earlier stretches or their values.
+// Takes values back from large axes, within caps on memory and time. Each check needs a few seconds
+// at most. It would take minutes or hours if a call went over the earlier stretches, or a rescue
+// from a wild stamp went over the stretch that the stamp had closed.
 
-import regularaxis { Axis }
-import tasks
+import regularaxis { Axis, Step }
+import ./support/axes { jitter, outline }
+import ./support/capped
 
 fn copes_with_many_stretches() -> Bool {
-  var axis = Axis(0)
-  for k in 0..3_000_000 { axis.append(1000 * (k + k / 3)) }
+  var axis = axes.losing_every_fourth_sample()
   if axis.stretches().size != 1_000_000 { return false }
 
   for _ in 0..1_000_000 { axis.take_back(1) }
   axis.size == 2_000_000 and axis.last == 2_666_665_000 and axis.stretches().size == 666_667
 }
 
-fn jittered(index: Int) -> Int { index * 1_000_000 + index * index % 1009 % 7 }
+fn jittered(index: Int) -> Int { index * 1_000_000 + jitter(index) }
 
 // Ten million values in one stretch, whose corrections take 5 MB.
 fn long_recording() -> Axis {
@@ -60,29 +61,45 @@ fn goes_on_recording(edit axis: Axis) -> Bool {
   axis.stretches().size == 1
 }
 
-fn within_megabytes(megabytes: Int) -> tasks.Limits {
-  tasks.Limits { cpu: :total(60s), memory: megabytes << 20 }
-}
+fn rescues_a_steady_recording() -> Bool {
+  var axis = Axis(0)
+  for k in 0..10_000_000 {
+    axis.append(1000 * k)
+    if (k + 1) % 10_000 != 0 { continue }
 
-fn main() -> u8 {
-  problem: LogLine = if not tasks.isolated(
-    within_megabytes(150),
-    f: () => copes_with_many_stretches(),
-  ) {
-    "the axis with many stretches is wrong"
-  } else if not tasks.isolated(
-    within_megabytes(12),
-    f: () => leaves_a_long_earlier_stretch_alone(),
-  ) {
-    "the axis with a long earlier stretch is wrong"
-  } else if not tasks.isolated(within_megabytes(12), f: () => rescues_a_long_stretch()) {
-    "the rescued recording is wrong"
-  } else if not tasks.isolated(within_megabytes(24), f: () => cuts_a_long_stretch()) {
-    "the recording that was cut is wrong"
-  } else {
-    return 0
+    axis.append(Int.max_value())
+    axis.take_back(1)
   }
 
-  Log.line(problem)
-  1
+  outline(axis) == [(0, 10_000_000, Step { numerator: 1000, denominator: 1 }, 0)]
+}
+
+fn accepts(edit axis: Axis, value: Int) -> Bool {
+  axis.append(value) catch _ { return false }
+  true
+}
+
+// A wild stamp is only noticed when a value is refused, so that comes before each rescue.
+fn rescues_a_jittered_recording() -> Bool {
+  var axis = Axis(6), untouched = Axis(6)
+  for k in 0..1_000_000 {
+    axis.append(1000 * k + k % 7)
+    untouched.append(1000 * k + k % 7)
+    if (k + 1) % 10 != 0 { continue }
+
+    axis.append(Int.max_value())
+    if accepts(edit axis, 0) { return false }
+    axis.take_back(1)
+  }
+
+  axis.stretches().size == 1 and outline(axis) == outline(untouched)
+}
+
+fn main() {
+  capped.check("many stretches", 60s, megabytes: 150, copes_with_many_stretches)
+  capped.check("a long earlier stretch", 60s, megabytes: 12, leaves_a_long_earlier_stretch_alone)
+  capped.check("one rescue of a long stretch", 60s, megabytes: 12, rescues_a_long_stretch)
+  capped.check("a cut in a long stretch", 60s, megabytes: 24, cuts_a_long_stretch)
+  capped.check("many rescues without jitter", 20s, megabytes: 4, rescues_a_steady_recording)
+  capped.check("many rescues with jitter", 20s, megabytes: 4, rescues_a_jittered_recording)
 }

@@ -1,4 +1,5 @@
 import regularaxis { Axis, Break, CannotTakeBack, Limit, NotRising, Pause, Period, Step }
+import /test/support/axes { outline }
 import ./model
 
 test "a recording is rescued from a wild stamp" {
@@ -107,11 +108,6 @@ test "an axis and its copy are each rescued without changing the other" {
   original.append(70)
   expect original.breaks() == [Break { index: 4, kind: :gap(Pause { from: 30, to: 70 }) }]
   expect copied.values() == [0, 10, 20, 30, 40]
-}
-
-fn outline(axis: Axis) -> List<(Int, Int, Step?, Int)> {
-  axis.stretches()
-    .map(each => (each.start, Int(each.size()), each.step(), each.largest_correction()))
 }
 
 // Checks it against the model, and against an axis that never had any other values.
