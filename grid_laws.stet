@@ -95,7 +95,7 @@ spec fn Grid.clock(self, origin: Int, fineness: Int) -> SteadyClock {
 // Whether each value's slot is its sample's number, counted from the first value's, with just the
 // other samples lost and nothing crowded.
 spec fn Grid.counts_exactly(self, ticks: [Int]) -> Bool {
-  require ticks.size >= 1
+  require ticks.size == @values().size >= 1
 
   (every i, tick in ticks { @slot_of(i) is some(slot) and slot == tick - ticks[0] })
     and @lost == ticks[ticks.size - 1] - ticks[0] + 1 - ticks.size
