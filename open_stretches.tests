@@ -87,7 +87,7 @@ test "values that keep ruling out the step cause few passes over the stretch" {
   expect 1 <= passes <= 15 + 112
 }
 
-test "values that are chosen to rule out the step cause few passes too" {
+test "values that are each chosen to rule out the step in use cause few passes over the stretch" {
   side = each(-1, 1)
   var open = grown([0, 1000, 2001], 20), passes = 0
   for k in 3..5000 {
@@ -101,7 +101,8 @@ test "values that are chosen to rule out the step cause few passes too" {
     }
   }
 
-  // As above, but the size can double 13 times, and the range can lose a fifth 100 times.
+  // Each pass follows a doubling or a shrink. The size can double 13 times, and the range can lose
+  // a fifth 100 times.
   expect 1 <= passes <= 13 + 100
 }
 

@@ -19,14 +19,14 @@ test "a period below 1 is refused" {
   expect Period.from_step(Step { numerator: 100, denominator: 3 }) == Period(100, 3)
 }
 
-test "so is one that's only just above 1 or below 2, however large its parts" {
+test "a period that's only just above 1 or below 2 is refused, however large its parts" {
   denominator = each(2, 100, Int.max_value())
   twice = 2 * i128(denominator)
   expect Period(each(i128(denominator) + 1, twice - 1), denominator) fails InvalidPeriod { .. }
   expect Period(twice, denominator).numerator == twice
 }
 
-test "so is a denominator below 1" {
+test "a period whose denominator is below 1 is refused" {
   expect Period(each(-10, 0, 10), each(0, -1, -20)) fails InvalidPeriod { .. }
 }
 

@@ -84,7 +84,7 @@ test "jitter of j each way stays in one stretch with a limit of 2j" (jitters: Li
   expect axis.stretches().size <= 1
 }
 
-test "cutting off a timestamp's fraction counts as jitter too" {
+test "cutting off a timestamp's fraction counts as jitter" {
   values = List.filled_by(247, k => k * 1000 / 3 + if k == 0 { 5 } else { -5 })
   expect not model.some_step_fits(values, 10) and Axis.of(values, 10).stretches().size == 2
   expect Axis.of(values, 11).stretches().size == 1

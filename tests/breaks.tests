@@ -93,7 +93,7 @@ test "a pause is over one and a half times the latest interval that wasn't one" 
     == [gap(3, 20, 50), gap(5, 50, 120), gap(7, 120, 200)]
 }
 
-test "it needn't be, between two stretches of three or more values" {
+test "a pause needn't be sudden if it's between two stretches of three or more values" {
   expect breaks([0, 10, 20, 33, 43, 53]) == [gap(3, 20, 33)]
   expect breaks([0, 10, 20, 33, 43]) == [new_rate(3)]
 }
@@ -149,7 +149,7 @@ test "with jitter, a limit of a fifth of the step can hide a dropout" {
   expect breaks([-10, 110, 290, 400, 500, 600, 700, 800], 20) == [new_rate(4)]
 }
 
-test "with a limit just under that, one lost sample is a gap whatever the jitter" {
+test "with a limit just under a fifth of the step, one lost sample is a gap whatever the jitter" {
   jitter = each(0, 1, 10)
   limit = 2 * jitter
   step = 5 * limit + 2
@@ -236,10 +236,10 @@ test "every break is listed as the model says, and every gap has a pause" {
   for values in model.small_lists(11) + model.extreme_lists() { expect_sound(values, limit) }
 }
 
-test "the same goes for a recording" (seed: Int, limit: u8) {
+test "a recording's breaks are listed as the model says" (seed: Int, limit: u8) {
   expect_sound(model.recording(seed, 80), limit % 10)
 }
 
-test "the same goes for short bursts" (seed: Int, limit: u8) {
+test "the breaks among short bursts are listed as the model says" (seed: Int, limit: u8) {
   for size in [4, 7, 12, 60] { expect_sound(model.bursts(seed, size), limit % 3) }
 }

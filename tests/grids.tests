@@ -96,7 +96,7 @@ test "a period between 1 and 2 is refused, since it needs finer stamps" {
   expect Period(199, 100) fails InvalidPeriod { numerator: 199, denominator: 100 }
 }
 
-test "so is one that comes from a stretch's step" {
+test "a stretch's step that's between 1 and 2 is refused as a period" {
   axis = Axis.of([0, 1, 2, 3, 4, 6, 7, 8, 9], 0)
   step = try axis.stretches()[0].step()
   expect Period.from_step(step) fails InvalidPeriod { numerator: 10, denominator: 9 }
@@ -140,7 +140,7 @@ test "a grid may have as many slots as an Int can count" {
   expect grid.nearest(far) == far and grid.get(far) == lost(far)
 }
 
-test "a grid with more is refused, whether the last slot is lost or filled" {
+test "a grid with more slots than an Int can count is refused, whether the last is lost or filled" {
   most = Int.max_value()
   expect axis_of([0, most]).grid(Period(1)) fails TooManySlots {
     from: 0,
@@ -161,7 +161,7 @@ test "a dropout may span all the Ints" {
   expect slots(grid)[1..4] == [lost(-(1 << 62)), lost(0), lost((1 << 62) - 1)]
 }
 
-test "it may do so with the most slots too" {
+test "a grid with the most slots may have a dropout that spans nearly all the Ints" {
   axis = axis_of([Int.min_value(), Int.max_value() - 3])
   grid = axis.grid(Period(2))
   expect grid.size == Int.max_value() and grid.get(grid.size - 2) == lost(Int.max_value() - 5)
@@ -194,13 +194,13 @@ test "the grid of every small list agrees with a plain one" {
   for values in model.small_lists(10) { expect_like_model(Axis.of(values, limit).view(), period) }
 }
 
-test "so does a grid at the ends of Int's range" {
+test "a grid at the ends of Int's range agrees with a plain one" {
   limit = each(0, 1 << 62, Int.max_value())
   period = Period((i128(1) << each(63, 66, 100)) + 1, 3)
   for values in model.extreme_lists() { expect_like_model(Axis.of(values, limit).view(), period) }
 }
 
-test "so does that of any view of a recording" (seed: Int, limit: u8, sevenths: u8, start: u8) {
+test "any view's grid agrees with a plain one" (seed: Int, limit: u8, sevenths: u8, start: u8) {
   axis = Axis.of(model.recording(seed, 60), limit % 50)
   period = Period(14 + Int(sevenths), 7)
   expect_like_model(axis.view(), period)

@@ -36,7 +36,7 @@ test "with a generous limit, two stray stamps at the start don't set the step" {
   expect only.largest_correction() <= 2000
 }
 
-test "so a grid that's made from the step finds the lost samples" {
+test "after two stray stamps at the start, a grid that's made from the step finds the lost samples" {
   values = badly_started().filter(value => value % 100_000 != 50_000)
   axis = Axis.of(values, each(1_000_000, Int.max_value()))
   grid = axis.grid(Period.from_step(try axis.stretches()[0].step()))
