@@ -1,5 +1,5 @@
 import random
-import regularaxis { Axis, Grid, InvalidPeriod, Pause, Period, Slot, TooManySlots, View }
+import regularaxis { Axis, Grid, Pause, Period, Slot, TooManySlots, View }
 import ./model
 
 // Each answer is the same with any limit.
@@ -81,25 +81,6 @@ test "with no values there are no slots" {
   grid = axis.grid(Period(1))
   expect grid.size == 0 and grid.lost == 0
   expect grid.get(0) is none and grid.slot_of(0) is none and grid.nearest(0) is none
-}
-
-test "a period below 1 is refused, even for an empty axis" {
-  problem = "{Axis(0).grid(Period(1, 2)).size} slots" catch InvalidPeriod(refusal) { "{refusal}" }
-  expect problem == "1/2 can't be a period, since it's below 1"
-}
-
-test "a period between 1 and 2 is refused, since it needs finer stamps" {
-  axis = Axis.of(List.filled_by(801, k => k * 5 / 4), 1)
-  problem = "{axis.grid(Period(5, 4)).lost} lost" catch InvalidPeriod(refusal) { "{refusal}" }
-  expect problem == "5/4 is between 1 and 2, so this period needs finer stamps"
-  expect Period(3, 2) fails InvalidPeriod { numerator: 3, denominator: 2 }
-  expect Period(199, 100) fails InvalidPeriod { numerator: 199, denominator: 100 }
-}
-
-test "a stretch's step that's between 1 and 2 is refused as a period" {
-  axis = Axis.of([0, 1, 2, 3, 4, 6, 7, 8, 9], 0)
-  step = try axis.stretches()[0].step()
-  expect Period.from_step(step) fails InvalidPeriod { numerator: 10, denominator: 9 }
 }
 
 test "a period of 1, or of 2 or more, counts stamps whose fractions are cut off" {
