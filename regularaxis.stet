@@ -6,7 +6,7 @@ pub module
 must only panic explicitly
 must terminate
 
-part breaks, grids, grid_laws, views, proofs/breaks, proofs/grids
+part breaks, grids, grid_laws, views, proofs/breaks, proofs/grids, proofs/grid_laws
 
 import ./clocks { SteadyClock }
 import ./corrections
