@@ -252,9 +252,6 @@ fn Axis.cut_and_regrow(edit self, kept: Size) {
     invariant identical(@closed, (old @closed)[..@closed.size])
     invariant stretch.first_index == end_of(@closed, @closed.size) and kept <= stretch.end()
     invariant stretch.is_part_of(@appended) and stretch.is_sound(@limit)
-    invariant every i in @closed.size..(old @closed).size { (old @closed)[i].end() >= kept }
-    invariant @closed_fit is none
-      or (@closed.size == (old @closed).size and identical(@closed_fit, old @closed_fit))
     decreases @closed.size
 
     stretch = @closed.pop() else panic("the first stretch starts at index 0")

@@ -172,7 +172,6 @@ internal fn StepRange.simplest(self) -> Step {
   loop {
     invariant low.numerator >= low.denominator and low.ratio().is_below(high.ratio())
     invariant terms.lead_to(self, low.ratio(), high.ratio(), includes_low)
-    invariant low.ratio().is_bounded() and high.ratio().is_bounded()
     invariant terms.completed((if includes_low { low } else { high }).ratio()) == @low.ratio()
     invariant Terms.and_then.calls.size
         + halvings((if includes_low { low } else { high }).ratio().area())

@@ -146,10 +146,6 @@ proof fn one_value_is_near(
   claim (at_k - step.rounded(k)).abs() * clock.scale <= 10 * jitter
 
   on_step = step.rounded(k)
-  steps.rounded_reaches(step, met, at_met)
-  steps.rounded_reaches(step, met, at_met + 1)
-  steps.rounded_reaches(step, k, on_step)
-  steps.rounded_reaches(step, k, on_step + 1)
 
   // The values stay near the line from the start through the value that's met.
   near_one_line(met, k, at_met, at_k, clock.period, clock.scale, 2 * jitter)

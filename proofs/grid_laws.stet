@@ -45,7 +45,6 @@ proof fn contents_agree(short: Grid, long: Grid, slot: Int) {
 
   owner = losses.index_from(short.values(), period, slot)
   if owner > last { losses.slots_rise(short.values(), period, last, owner - 1) }
-  slots_agree(short, long, owner)
   losses.index_is_unique(long.values(), period, owner, slot)
   prove short.time(slot) == long.time(slot)
 

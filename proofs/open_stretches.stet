@@ -6,7 +6,6 @@ internal proof fn step_is_simplest(open: OpenStretch) {
   claim open.stretch.has_simplest_step()
 
   other_steps_fit_no_better(open.stretch.given, 0)
-  unfold open.stretch.has_simplest_step()
 }
 
 // A step is only given up once it's no longer allowed, or while there has been no early refit.
@@ -22,8 +21,10 @@ proof fn narrowing_keeps_refits_rare(open: OpenStretch, kept: StepRange) {
   claim if not kept.contains(step.ratio()) or refits.early == 0 { kept.has_shrunk(refits.early) }
 
   steps.narrowing_stays_around(open.fit.fitting.allowed, kept, step, refits.early)
-  steps.a_new_range_has_not_shrunk(kept)
   halvings_are_monotonic(size, size + 1)
+
+  // Before the first early refit, the range needn't have lost anything.
+  steps.a_new_range_has_not_shrunk(kept)
 }
 
 proof fn one_more_value(values: [Int], value: Int, limit: Int) {

@@ -102,10 +102,9 @@ internal proof fn a_range_seldom_shrinks(range: StepRange, size: Int, shrinks: I
   require range.has_shrunk(shrinks), range.largest_denominator() <= 2 * size, shrinks >= 0
   claim shrinks < most_shrinks(size)
 
-  unfold range.low.ratio().is_near(range.high.ratio(), shrinks)
-
   // Two different fractions are at least 1 over the product of their denominators apart.
   prove scale(shrinks) <= (1 << 68) * range.low.denominator * range.high.denominator
+
   halvings_of_product(1 << 70, size * size)
   halvings_are_monotonic(scale(shrinks), (1 << 70) * (size * size))
   scale_doubles(shrinks)
