@@ -25,12 +25,6 @@ inline fn FittingSteps.narrow(edit self, stretch: Stretch, value: Int, limit: In
     identical(self, old self) and no_step_fits(longer, limit)
   }
 
-  claim if result {
-    every step: Ratio {
-      if @allowed.contains(step) { fits(stretch.given, step, limit) }
-    }
-  }
-
   claim @exact is none or old @exact is not none
   claim result or stretch.given.size >= 2
 

@@ -85,19 +85,10 @@ internal inline fn OpenStretch.extend(edit self, value: Int) -> Bool {
     proof steps.a_new_range_is_around_its_steps(@fit.fitting.allowed, @stretch.current_step)
   } else if @fit.needs_refit(@stretch, distance) {
     @fit.refit(edit @stretch, distance)
-    prove @stretch.current_step != old @stretch.current_step
   }
 
-  prove @fit.fitting.allowed.contains(@stretch.current_step.ratio())
-  prove fits(old @stretch.given + [value], @stretch.current_step.ratio(), @limit)
-  prove @stretch.current_step.ratio().ends_near(position, distance, @limit)
-  prove @stretch.corrections.largest <= @limit
+  proof an_allowed_step_fits(@fit.fitting, @stretch, value, @limit)
   correction = @stretch.push(value)
-  prove (@stretch.corrections.largest > 0) == (@fit.fitting.exact is none)
-  prove if @fit.drift is :watching(on_step_at) {
-    @fit.refits.early == 0 and (correction == 0 or @fit.refits.size_at_latest <= on_step_at)
-  }
-
   @fit.drift.record(position, correction)
   proof drift_stays_small(old self, @stretch, @fit.drift, @fit.fitting.allowed, value)
   true

@@ -217,6 +217,9 @@ pub fn Axis.take_back(edit self, n: Int) fails CannotTakeBack {
     prove not (n == 1 and @just_started_a_stretch)
     @cut_and_regrow(kept)
   }
+
+  // All three ways leave the same values and earlier stretches.
+  prove @is_cut_from(old self, kept)
 }
 
 // Drops the whole open stretch, and opens the one before it again with its saved fit. This is the

@@ -27,6 +27,21 @@ proof fn narrowing_keeps_refits_rare(open: OpenStretch, kept: StepRange) {
   steps.a_new_range_has_not_shrunk(kept)
 }
 
+// An allowed step keeps the next value within the limit, along with all those before it.
+proof fn an_allowed_step_fits(fitting: FittingSteps, stretch: Stretch, value: Int, limit: Int) {
+  spec step = stretch.current_step.ratio()
+  spec correction = value - stretch.start - step.rounded(stretch.given.size)
+
+  require stretch.given.size >= 1, stretch.given[0] == stretch.start, limit >= 0
+  require fitting.are_for(stretch.given + [value], limit), fitting.allowed.contains(step)
+
+  claim -limit <= correction <= limit and stretch.corrections.largest <= limit
+  claim if fitting.exact is none { correction != 0 or stretch.corrections.largest > 0 }
+
+  one_more_value(stretch.given, value, limit)
+  one_more_value(stretch.given, value, 0)
+}
+
 proof fn one_more_value(values: [Int], value: Int, limit: Int) {
   require values.size >= 1
   claim every step: Ratio {
