@@ -30,7 +30,8 @@ internal fn OpenStretch.new(first_index: Size, start: Int, limit: Int) -> OpenSt
 // Adds a value that's above the last. Returns false, and changes nothing, if no step would keep
 // all the corrections within the limit.
 //
-// It's inline because it has two callers, and a call would make each append about 3% slower.
+// It's inline because it has two callers, and a call would make each append about 3% slower. The
+// helpers that it calls are inline for speed too.
 internal inline fn OpenStretch.extend(edit self, value: Int) -> Bool {
   proved require value > @stretch.given[@stretch.given.size - 1]
   proved require @stretch.given.size < Size.largest()

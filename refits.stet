@@ -42,7 +42,7 @@ inline fn Fit.needs_refit(self, stretch: Stretch, distance: i128) -> Bool {
 }
 
 // Gives a stretch an allowed step, for a next value that's at this distance from its start.
-fn Fit.refit(edit self, edit stretch: Stretch, distance: i128) {
+inline fn Fit.refit(edit self, edit stretch: Stretch, distance: i128) {
   spec allowed = old @fitting.allowed
   spec values = old stretch.given
 
