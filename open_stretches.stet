@@ -121,6 +121,7 @@ internal fn Stretch.regrown(self, count: Size, limit: Int) -> OpenStretch {
   claim never panics
   claim OpenStretch.extend.calls.size < count
   claim Stretch.value.calls.size < most_reads_to_regrow(count)
+  claim corrections.push_packed.calls.size <= 8 * count * count
   claim result.stretch.given == @given[..count]
   claim result.stretch.first_index == @first_index and result.limit == limit
 
@@ -129,6 +130,7 @@ internal fn Stretch.regrown(self, count: Size, limit: Int) -> OpenStretch {
     invariant Stretch.value.calls.size < position + open.fit.refits.total * count
     invariant open.fit.refits.total <= most_refits(count)
       and Stretch.value.calls.size < position + most_refits(count) * count
+    invariant corrections.push_packed.calls.size <= 8 * count * position
     invariant open.stretch.given == @given[..position]
     invariant open.stretch.first_index == @first_index and open.limit == limit
 

@@ -250,6 +250,10 @@ fn Axis.cut_and_regrow(edit self, kept: Size) {
   claim OpenStretch.extend.calls.size <= @open_size()
   claim Stretch.value.calls.size <= stretches.most_reads_to_regrow(@open_size())
 
+  // This bound is loose. But with none, the proof of `take_back` has to look inside this function,
+  // and is then too long for `stet add`, which doesn't use proofs/found/.
+  claim corrections.push_packed.calls.size <= 8 * @open_size() * @open_size()
+
   var stretch = (@open.take() else panic("an axis with values has an open stretch")).close()
   while stretch.first_index >= kept {
     invariant identical(@closed, (old @closed)[..@closed.size])
