@@ -25,7 +25,8 @@
 
 ## Other rules, which neither SPEC.md nor README.md gives
 - A correction is measured from the start plus so many steps, rounded with halves going up. So 0,
-  33, 67, 100 needs no corrections, and a slip of 1 can be taken for rounding, even with a limit of 0.
+  33, 67, 100 needs no corrections, and a slip of 1 can be taken for rounding, even with a limit
+  of 0.
 - The last stretch's step, and the kinds of the latest breaks, may change as values are appended or
   taken back.
 - The rate on each side of a break is the mean interval, rounded up, of the nearest stretch that has

@@ -1,10 +1,18 @@
 # regularaxis
 
-A rising list of integers, such as an instrument's timestamps, held as evenly stepped stretches.
-Each stretch has a start, a fractional step and, only if it needs them, small corrections. Values
-read back exactly, and convert to and from indexes by arithmetic.
+This Stet package stores a rising list of whole numbers that are nearly evenly spaced, such as an
+instrument's timestamps. They usually take a few bits each, and they read back exactly. You can get
+the value at an index, find the index that's nearest a time, see where the instrument paused or
+changed speed, and count the samples that it lost.
 
-Add it to a Stet project with `stet add PATH/TO/regularaxis lab/regularaxis`, and then:
+The list is called an **axis**, and it groups its values into **stretches**. A stretch has a start
+and a **step**, which may be a fraction. A value that's a little off the step gets a small
+**correction**, which is never larger than the **limit** that you choose. When no step would keep
+the next value within the limit, a new stretch starts, and that place is a **break**.
+
+## Getting started
+In your Stet project, run `stet add PATH/TO/regularaxis lab/regularaxis`. Then save this program as
+src/main.stet, and run it with `stet run`. The comments show what it prints.
 
 ```stet
 import lab/regularaxis { Axis }
@@ -20,69 +28,67 @@ fn main() {
 
   for found in axis.breaks() {
     match found.kind {
-      :gap(pause) => Console.print("a gap from {pause.from} to {pause.to}")  // 300 to 700
-      :new_rate => Console.print("a new rate at index {found.index}")        // 7
+      :gap(gap) => Console.print("a gap from {gap.from} to {gap.to}")  // a gap from 300 to 700
+      :new_rate => Console.print("a new rate at index {found.index}")  // a new rate at index 7
     }
   }
 }
 ```
 
-demo/main.stet is a longer example.
+For a longer example, run `stet run demo/main.stet` in this package's folder.
 
+## Choosing the limit
+**If values stray by up to j each way from their true times, use a limit of 2j,** since a stretch's
+first value strays too. This straying is called jitter, and cutting off a timestamp's fraction
+counts toward it.
+
+With a smaller limit, jitter causes breaks. A much larger one doesn't let the step wander: if a
+stretch's values stray by at most j from one steady clock, and j is at least 1, no correction is
+over 10j. But it does let a change of speed into the stretch, or a dropout, where samples were lost.
+Both count as straying.
+
+For breaks to show dropouts, the step has to be at least five times the limit, plus 2. Otherwise a
+dropout may be held as corrections or pass for a fractional step, and then it's called a new rate or
+isn't listed at all. For example, even with a limit of 0, the counter 0, 1, 2, 3, 4, 6, 7, 8, 9 is
+one stretch with a step of 10/9.
+
+## Using an axis
 | Call | What it does |
 |-|-|
 | `Axis(limit)`, `Axis.of(values, limit)` | Makes an axis that's empty, or has these values. |
 | `append(value)` | Adds any Int that's above the last. Otherwise it fails with `NotRising`. |
 | `take_back(n)` | Removes the newest n values. If n is negative or over the size, it fails with `CannotTakeBack`. |
-| `size`, `last`, `limit` | How many values there are, the last of them, and the limit. |
-| `get(index)` | The value at an index, or none. |
-| `nearest(target)` | The index of the nearest value, or none if there are no values. |
-| `count_below(target)` | How many values are below the target. Use it to slice by time. |
-| `slice(start, end)` | A view from `start` up to but not including `end`, or none if they're out of range. |
-| `every_nth(n)` | A view of the entries at 0, n, 2n and so on. |
+| `size`, `last`, `limit` | Give the number of values, the last of them, and the limit. |
+| `get(index)` | Returns the value at an index, or none. |
+| `nearest(target)` | Returns the index of the nearest value, or none if there are no values. |
+| `count_below(target)` | Counts the values that are below the target. Use it to slice by time. |
+| `slice(start, end)` | Returns a view from `start` up to but not including `end`, or none if they're out of range. |
+| `every_nth(n)` | Returns a view of the entries at 0, n, 2n and so on. |
 | `values()` | Copies the values into a list. |
-| `stretches()` | Each one's `first_index`, `start`, `size()`, `step()` and `largest_correction()`. |
-| `breaks()` | The index at which each later stretch starts, with `:gap(pause)` or `:new_rate`. |
-| `grid(period)` | A slot for each sample that should have come. Use it to count lost samples. |
+| `stretches()` | Lists the stretches. Each has a `first_index`, `start`, `size()`, `step()` and `largest_correction()`. |
+| `breaks()` | Lists the index at which each later stretch starts, with `:gap(pause)` or `:new_rate`. |
+| `grid(period)` | Makes a slot for each sample that should have come. Use it to count lost samples. |
 
 A `View` borrows the axis and copies nothing. It has `size`, `get`, `nearest`, `count_below`,
 `slice`, `every_nth`, `values` and `grid`, all in its own indexes. `view()` views the whole axis.
 
-## Taking values back
-One wild stamp would spoil a live recording, since no true stamp after it is above the last. Take it
-back, and the axis is as if it had never been appended.
+## Gaps and new rates
+A break is a **gap** if it has a pause, and otherwise a **new rate**. A pause is an interval that's
+- longer than the rates on both sides of the break, by more than twice the limit, and
+- more than one and a half times the latest earlier interval that wasn't a pause. The axis's first
+  interval is compared with its second, and if the first is a pause, the second isn't one. The
+  interval between two stretches that each have three or more values is exempt from this second
+  test.
 
-```stet
-import lab/regularaxis { Axis }
+So a gradual change of speed gives new rates. Two dropouts in quick succession may be listed as one
+gap, with a lone value inside it.
 
-fn main() {
-  var axis = Axis.of([0, 10, 20, 30, 9_000_000], limit: 0)  // The last stamp is corrupt.
-  axis.append(40) catch refusal {
-    Console.print("{refusal}")  // 40 can't go at index 5, since it isn't above 9000000
-  }
-
-  axis.take_back(1)
-  for time in [40, 50] { axis.append(time) }
-  Console.print("{axis.values()}")  // [0, 10, 20, 30, 40, 50]
-}
-```
-
-The older values keep their indexes, and the next value only has to be above the newest that's kept.
-A `CannotTakeBack` gives `n` and the `size`, and changes nothing. Views, grids and the list of
-stretches borrow the axis, so make new ones afterward.
-
-**If the value that you last appended started a stretch, taking back just that value takes constant
-time.** A wild stamp does start one, unless the limit is large enough to hold it, or the last
-stretch has only one value. For this, the whole axis keeps about 200 bytes more.
-
-**Any other take-back may cost as much as appending the last stretch again,** however small n is.
-That's the stretch with the newest kept value, and only its kept values count. At 50 ns each, it's
-50 µs for a thousand, but half a second if ten million values are all in one stretch. So take back
-several values in one call, and not one at a time. During the call, that one stretch's old
-corrections are held beside its new ones.
-
-Earlier stretches aren't touched, and later ones are just freed. The list of stretches keeps its
-room for later appends, unless you take back every value. Taking back 0 values costs nothing.
+The values can't always settle what happened, so to count losses, use a grid. With a limit of 0:
+- The top of a sharp slowdown can pass for a gap. The values 0, 10, 20, 34, 56, 70, 80, 90 have one
+  from 34 to 56.
+- So can one stray stamp. The values 0, 10, 20, 26, 40, 50, 60 have a gap from 26 to 40.
+- Two dropouts at the very start can pass for a new rate, as in 0, 20, 50, 60, 70, 80.
+- Evenly spaced dropouts look like a slower rate, and are reported as one.
 
 ## Counting lost samples
 Breaks can't say how many samples were lost, but a grid can, given the instrument's period. It has
@@ -129,45 +135,52 @@ It needs finer stamps, such as microseconds and not milliseconds for an 800 Hz i
 | Call | What it does |
 |-|-|
 | `Period(10)`, `Period(100, 3)` | Makes a period. If it or its denominator is below 1, or it's between 1 and 2, this fails with `InvalidPeriod`. |
-| `Period.from_step(step)` | The same, from a stretch's step. |
+| `Period.from_step(step)` | Makes a period from a stretch's step, and refuses the same ones. |
 | `grid(period)` | Makes a grid, or fails with `TooManySlots` if it would have more than 2^63 - 1. |
-| `size`, `lost` | How many slots there are, and how many of them were lost. |
-| `dropouts()` | Each one's `index` after it, the values `from` and `to`, and how many were `lost`. |
-| `crowded()` | The indexes of the crowded values. |
-| `slot_of(index)` | The slot of the value at an index, or none. |
-| `get(slot)` | A slot's `time` and its `kind`, `:filled(index)` or `:lost`, or none if it's out of range. |
-| `nearest(target)` | The slot whose time is nearest, lost or not, or none if there are no slots. |
+| `size`, `lost` | Say how many slots there are, and how many of them were lost. |
+| `dropouts()` | Lists the dropouts. Each has the `index` after it, the values `from` and `to`, and how many were `lost`. |
+| `crowded()` | Lists the indexes of the crowded values. |
+| `slot_of(index)` | Returns the slot of the value at an index, or none. |
+| `get(slot)` | Returns a slot's `time` and its `kind`, `:filled(index)` or `:lost`, or none if it's out of range. |
+| `nearest(target)` | Returns the slot whose time is nearest, lost or not, or none if there are no slots. |
 
 A `Grid` borrows the axis as a view does, so make a new one after you append or take back.
 
-## Choosing the limit
-If values stray by up to j each way from their true times, use a limit of 2j, since a stretch's
-first value strays too. Cutting off a timestamp's fraction counts as straying. With a smaller limit,
-jitter causes breaks. A much larger one doesn't let the step wander: if a stretch's values stray by
-at most j from one steady clock, and j is at least 1, no correction is over 10j. But it does let a
-dropout or a change of speed into the stretch, and those count as straying.
+## Taking values back
+One wild stamp would spoil a live recording, since no true stamp after it is above the last. Take it
+back, and the axis is as if it had never been appended.
 
-For breaks to show dropouts, the step has to be at least five times the limit, plus 2. Otherwise a
-dropout may be held as corrections or pass for a fractional step, and then it's called a new rate or
-isn't listed at all. So even with a limit of 0, a counter that goes up by 1 can skip a number with
-no break.
+```stet
+import lab/regularaxis { Axis }
 
-## Gaps and new rates
-A break is a **gap** if it has a pause, and otherwise a **new rate**. A pause is an interval that's
-- longer than the rates on both sides of the break, by more than twice the limit, and
-- more than one and a half times the latest earlier interval that wasn't a pause. The axis's first
-  interval is compared with its second, and if the first is a pause, the second isn't one. The
-  interval between two stretches that each have three or more values is exempt from this second
-  test.
+fn main() {
+  var axis = Axis.of([0, 10, 20, 30, 9_000_000], limit: 0)  // The last stamp is corrupt.
+  axis.append(40) catch refusal {
+    Console.print("{refusal}")  // 40 can't go at index 5, since it isn't above 9000000
+  }
 
-So a gradual change of speed gives new rates. Two dropouts in quick succession may be listed as one
-gap, with a lone value inside it.
+  axis.take_back(1)
+  for time in [40, 50] { axis.append(time) }
+  Console.print("{axis.values()}")  // [0, 10, 20, 30, 40, 50]
+}
+```
 
-The values can't always settle what happened, so to count losses, use a grid. With a limit of 0:
-- The top of a sharp slowdown can pass for a gap. The values 0, 10, 20, 34, 56, 70, 80, 90 have one
-  from 34 to 56.
-- So can one stray stamp. The values 0, 10, 20, 26, 40, 50, 60 have a gap from 26 to 40.
-- Two dropouts at the very start can pass for a new rate, as in 0, 20, 50, 60, 70, 80.
+The older values keep their indexes, and the next value only has to be above the newest that's kept.
+A `CannotTakeBack` gives `n` and the `size`, and changes nothing. Views, grids and the list of
+stretches borrow the axis, so make new ones afterward.
+
+**If the value that you last appended started a stretch, taking back just that value takes constant
+time.** A wild stamp does start one, unless the limit is large enough to hold it, or the last
+stretch has only one value. For this, the whole axis keeps about 200 bytes more.
+
+**Any other take-back may cost as much as appending the last stretch again,** however small n is.
+That's the stretch with the newest kept value, and only its kept values count. At 50 ns each, it's
+50 µs for a thousand, but half a second if ten million values are all in one stretch. So take back
+several values in one call, and not one at a time. During the call, that one stretch's old
+corrections are held beside its new ones.
+
+Earlier stretches aren't touched, and later ones are just freed. The list of stretches keeps its
+room for later appends, unless you take back every value. Taking back 0 values costs nothing.
 
 ## Speed and memory
 A stretch takes about 100 bytes. If it has corrections, they take 2 bits a value up to ±1, 4 bits up
@@ -193,7 +206,7 @@ each stretch whose step and largest correction rule out both, and reads the valu
 the four axes above, that took 1 µs, 1 µs, 3 ms and 2 s. Its lookups are binary searches.
 
 ## What's proved
-All of this holds for any values and any limit.
+`stet prove` shows that all of this holds for any values and any limit.
 
 **Values and lookups**
 - Every value that's kept reads back exactly as it was appended, at the same index, whatever is
@@ -206,8 +219,8 @@ All of this holds for any values and any limit.
 - A slice or every nth entry has just the values that it would in a plain list.
 
 **Taking back**
-- It's refused just when n is negative or more than the size, and then nothing changes. The refusal
-  gives n and the size. Taking back 0 changes nothing either.
+- A call is refused just when n is negative or more than the size, and then nothing changes. The
+  refusal gives n and the size. Taking back 0 changes nothing either.
 - Otherwise just the newest n values go, and the limit stays. Everything else in this section then
   holds of the values that are kept.
 - The stretches before the one that has the newest kept value stay as they were.
@@ -226,7 +239,7 @@ All of this holds for any values and any limit.
 
 **Breaks**
 - There's one break at the start of each stretch after the first. Its kind, and its pause's two
-  ends, follow the rule above, with the rates that NOTES.md defines.
+  ends, follow the rule under "Gaps and new rates", with the rates that NOTES.md defines.
 - If no interval is over one and a half times the one before it, nor the first over one and a half
   times the second, a gap can only be between two stretches of three or more values.
 - A gap is longer than the shortest interval in the stretch on either side, by more than twice the
@@ -254,9 +267,11 @@ gives a gap, or that every gap lost a sample. For that, use a grid.
 - The same goes for a perfect clock whose stamps are rounded down, with every period that's
   accepted.
 
-**Every call returns.** None overflows, panics or runs forever. That leaves out running out of
-memory, appending to an axis that already has 2^56 values, and the two bad arguments under "What's
-checked as it runs".
+**Every call returns.** None overflows, panics or runs forever, apart from the three panics under
+"What's checked as it runs". `stet prove` lists one thing as assumed: the claim about gradual
+changes of speed, the second under "Breaks", calls `Axis.stretches`, and its proof assumes that the
+claim and that call return. The proofs also take it that memory and time don't run out, that nothing
+is canceled, and that Stet's runtime and standard library work as they say.
 
 **Costs.** These count the values that a call reads from stretches, and the corrections that it
 writes. They don't cover its other work, such as the search among the stretches, or its time.
@@ -286,26 +301,27 @@ A limit that's negative, or an `n` below 1 for `every_nth`, panics at the call. 
 `Stride.of` check a number from outside. Appending to an axis that has 2^56 values panics too.
 
 ## What's only tested
-- That a limit of 2j keeps values with jitter of j in one stretch, and that in such data dropouts
-  come out as gaps and changes of speed as new rates. The exceptions are dropouts that look like a
-  slower rate, because they're evenly spaced, among the first or last few values or beside a slower
-  stretch, and a sharp slowdown that's too short to show its rate. A slower stretch can hide a whole
-  run of closely spaced dropouts beside it.
-- That the step changes less often than the proof allows, even for values that drift, or are chosen
-  to rule it out.
-- The time and memory that a whole axis takes, and so that the search among stretches is quick.
-  test/large.stet builds and reads axes of up to ten million values, within a cap on memory and a
-  loose one on time. The figures in the table above were only measured.
-- A grid's memory, that making one passes over steady stretches, and that no lookup walks through
-  the dropouts. test/large_grids.stet tries those on millions of values, within a cap on memory and
-  a loose one on time.
-- That after taking back, the steps and breaks are the very same as in an axis that never had those
-  values.
-- The time and memory that taking back takes. test/large_take_back.stet takes back a million values
-  from a million stretches, cuts a stretch of ten million, and takes back up to 100,000 wild stamps
-  from one long stretch, within the same kinds of cap.
-- Which dropout a `TooManySlots` names, and the text that a step or a refusal is shown as.
+`stet test --scripts` checks these on examples and generated inputs, but they aren't proved.
+- A limit of 2j keeps values with jitter of j in one stretch. In such data, dropouts come out as
+  gaps, and changes of speed as new rates. The exceptions are dropouts that look like a slower rate,
+  because they're evenly spaced, among the first or last few values or beside a slower stretch, and
+  a sharp slowdown that's too short to show its rate. A slower stretch can hide a whole run of
+  closely spaced dropouts beside it.
+- The step changes less often than the proof allows, even for values that drift, or are chosen to
+  rule it out.
+- After you take values back, the steps and breaks are the very same as in an axis that never had
+  them.
+- A `TooManySlots` names the right dropout, and a step or a refusal is shown as the right text.
+
+Time and memory are only tested too. These scripts run within caps on memory, and loose ones on
+time. The figures under "Speed and memory" were only measured.
+- test/large.stet builds and reads axes of up to ten million values, which shows that the search
+  among stretches is quick.
+- test/large_grids.stet shows that a grid of millions of values takes little memory, that making one
+  passes over steady stretches, and that no lookup walks through the dropouts.
+- test/large_take_back.stet takes back a million values from a million stretches, cuts a stretch of
+  ten million, and takes back up to 100,000 wild stamps from one long stretch.
 
 The tests also compare stretches, breaks, lookups, views and grids with slow, plain versions in
-tests/model.tests, and any mix of appending and taking back with a plain list. The lemmas are in
-proofs/.
+tests/model.tests, and any mix of appending and taking back with a plain list. AGENTS.md says where
+the code, the proofs and the tests are.
